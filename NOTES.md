@@ -1,0 +1,14 @@
+# Notes
+
+## Open questions
+1. **Do the tellers and the chair count toward the quorum?** SPEC.md counts it from those "present and voting", and names the tellers and the chair only for the floor. So the quorum is ayes plus noes, and a teller or the chair counts toward it only by voting. This is the stricter reading. An assembly whose quorum includes them can set its floor to that number.
+2. **May a teller or the chair also vote?** Assemblies differ, so it's accepted, and that member counts once toward the floor. A chair who voted still has the casting vote, which is reported apart from the ayes and noes. Where the orders forbid that second vote, the caller names the rule that gives none.
+3. **Is a division with no votes a tie?** It's treated as one. So with the quorum presumed, and enough tellers to reach the floor, the chair's casting vote alone can carry a question.
+
+## Rules that must always hold
+1. The ayes and noes that are reported are the votes that were recorded.
+2. No member is counted twice, in the votes or toward the floor.
+3. Unless the quorum is presumed, a question is decided only if its voters reach the quorum.
+4. In any mode, a question whose voters, tellers and chair fall below the floor is void.
+5. A question that isn't void goes to the side with more votes. The chair's casting vote settles only a tie, by the rule that the caller names.
+6. A quorum is never presumed unless the caller asks for it and nobody has challenged it, and the result says when it was.
