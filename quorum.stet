@@ -24,6 +24,18 @@ VotedTwice is Shown {
 // who are the voters, the tellers and the chair together. Either may be the larger.
 pub data StandingOrders { quorum: Size, floor: Size }
 
+pub type Side = aye | no
+
+// How the chair settles a tie.
+pub type CastingRule =
+  | chair_casts(Side)  // The chair chooses freely, and has chosen this side.
+  | status_quo         // The chair always votes no.
+  | denison(Effect)    // Speaker Denison's rule: for more debate, and against all else.
+  | no_casting_vote    // The chair has none, or hasn't given it, so the question stays tied.
+
+// What the question would do if it were carried.
+pub type Effect = continues_debate | ends_debate | amends | decides_finally
+
 // A division that falls short in both ways is below the floor.
 pub type Shortfall = below_floor | no_quorum
 
@@ -35,12 +47,14 @@ pub type Tally {
   pub readonly ayes: Size,
   pub readonly noes: Size,
   pub readonly participants: Size,
+  pub readonly casting_vote: Side?,  // This is never included in the ayes or the noes.
 }
 
 Tally is Equal
 
 // Tallies a division, and counts its quorum from the members who voted.
-pub fn Division.tally(self, orders: StandingOrders) -> Tally fails VotedTwice uses nothing {
+pub fn Division.tally(self, orders: StandingOrders, rule: CastingRule) -> Tally fails VotedTwice
+    uses nothing {
   claim fails == not @has_distinct_voters()
   claim if fails VotedTwice { member } { @votes_by(member) > 1 }
   claim if succeeds { result.reports(self) }
@@ -52,26 +66,36 @@ pub fn Division.tally(self, orders: StandingOrders) -> Tally fails VotedTwice us
     (result.outcome is :void(:no_quorum)) == (@voters().size < orders.quorum)
   }
 
-  claim if succeeds and result.outcome is not :void(_) { result.follows_the_votes() }
+  claim if succeeds { result.follows_the_votes(rule) }
 
-  decide(@count(), orders)
+  decide(@count(), orders, rule)
 }
 
 type Count { ayes: Size, noes: Size, participants: Size }
 
-fn decide(count: Count, orders: StandingOrders) -> Tally {
+fn decide(count: Count, orders: StandingOrders, rule: CastingRule) -> Tally {
   Count { ayes, noes, participants } = count
-  outcome: Outcome = if count.shortfall(orders) is some(shortfall) {
-    :void(shortfall)
-  } else if ayes == noes {
-    :tied
-  } else if ayes > noes {
-    :carried
-  } else {
-    :lost
+  shortfall = count.shortfall(orders)
+  casting_vote = if shortfall is none and ayes == noes { side_cast(rule) } else { none }
+  winner: Side? = if ayes > noes { :aye } else if noes > ayes { :no } else { casting_vote }
+  outcome: Outcome = match (shortfall, winner) {
+    (some(reason), _) => :void(reason)
+    (none, some(:aye)) => :carried
+    (none, some(:no)) => :lost
+    (none, none) => :tied
   }
 
-  Tally { outcome, ayes, noes, participants }
+  Tally { outcome, ayes, noes, participants, casting_vote }
+}
+
+fn side_cast(rule: CastingRule) -> Side? {
+  match rule {
+    :chair_casts(side) => side
+    :status_quo => :no
+    :denison(:continues_debate) => :aye
+    :denison(:ends_debate | :amends | :decides_finally) => :no
+    :no_casting_vote => none
+  }
 }
 
 fn Count.shortfall(self, orders: StandingOrders) -> Shortfall? {
@@ -150,6 +174,15 @@ pub spec fn Tally.reports(self, division: Division) -> Bool {
     and @participants == division.participants()
 }
 
-pub spec fn Tally.follows_the_votes(self) -> Bool {
-  @outcome == if @ayes > @noes { :carried } else if @ayes < @noes { :lost } else { :tied }
+pub spec fn Tally.follows_the_votes(self, rule: CastingRule) -> Bool {
+  if @outcome is :void(_) { return @casting_vote is none }
+  if @ayes > @noes { return @outcome is :carried and @casting_vote is none }
+  if @ayes < @noes { return @outcome is :lost and @casting_vote is none }
+
+  match rule {
+    :no_casting_vote => @outcome is :tied and @casting_vote is none
+    :chair_casts(:aye) | :denison(:continues_debate) =>
+      @outcome is :carried and @casting_vote == :aye
+    else => @outcome is :lost and @casting_vote == :no
+  }
 }

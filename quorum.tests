@@ -40,29 +40,71 @@ fn sized(ayes: Size, noes: Size, tellers: Size) -> Division {
 const society = StandingOrders { quorum: 6, floor: 5 }
 
 test "a quorate division goes to the side with more votes" {
-  expect sized(4, 2, 2).tally(society)
-    == Tally { outcome: :carried, ayes: 4, noes: 2, participants: 9 }
-  expect sized(2, 4, 2).tally(society).outcome == :lost
-  expect sized(3, 3, 2).tally(society).outcome == :tied
+  expect sized(4, 2, 2).tally(society, :no_casting_vote)
+    == Tally { outcome: :carried, ayes: 4, noes: 2, participants: 9, casting_vote: none }
+  expect sized(2, 4, 2).tally(society, :no_casting_vote).outcome == :lost
+  expect sized(3, 3, 2).tally(society, :no_casting_vote).outcome == :tied
 }
 
 test "tellers and the chair don't make up a quorum unless they vote" {
-  expect recorded([1, 2, 3, 4], [5], [6, 7]).tally(society).outcome == :void(:no_quorum)
-  expect recorded([1, 2, 3, 4], [5, 6], [6, 7]).tally(society).outcome == :carried
-  expect recorded([1, 2, 3, 4], [5, 100], [6, 7]).tally(society).outcome == :carried
+  expect recorded([1, 2, 3, 4], [5], [6, 7]).tally(society, :no_casting_vote).outcome
+    == :void(:no_quorum)
+  expect recorded([1, 2, 3, 4], [5, 6], [6, 7]).tally(society, :no_casting_vote).outcome == :carried
+  expect recorded([1, 2, 3, 4], [5, 100], [6, 7]).tally(society, :no_casting_vote).outcome
+    == :carried
 }
 
 test "a quorate division is still void below the floor" {
   orders = StandingOrders { quorum: 30, floor: 40 }
-  expect sized(20, 15, 4).tally(orders).outcome == :carried
-  expect sized(20, 14, 4).tally(orders).outcome == :void(:below_floor)
+  expect sized(20, 15, 4).tally(orders, :no_casting_vote).outcome == :carried
+  expect sized(20, 14, 4).tally(orders, :no_casting_vote).outcome == :void(:below_floor)
 }
 
 test "a void division still reports its votes" {
-  expect sized(2, 1, 0).tally(society)
-    == Tally { outcome: :void(:below_floor), ayes: 2, noes: 1, participants: 4 }
+  expect sized(2, 1, 0).tally(society, :no_casting_vote)
+    == Tally { outcome: :void(:below_floor), ayes: 2, noes: 1, participants: 4, casting_vote: none }
 }
 
 test "a repeated vote is refused, and doesn't make up a quorum" {
-  expect recorded([1, 2, 3, 4, 5], [5]).tally(society) fails VotedTwice { member: Member(5) }
+  expect recorded([1, 2, 3, 4, 5], [5]).tally(society, :no_casting_vote) fails VotedTwice {
+    member: Member(5),
+  }
+}
+
+fn any_rule() -> CastingRule {
+  each(:chair_casts(each(Side.all)), :status_quo, :denison(each(Effect.all)), :no_casting_vote)
+}
+
+test "a casting vote for the question carries a tie, and isn't added to the ayes" {
+  rule: CastingRule = each(:chair_casts(:aye), :denison(:continues_debate))
+  expect sized(3, 3, 2).tally(society, rule)
+    == Tally { outcome: :carried, ayes: 3, noes: 3, participants: 9, casting_vote: :aye }
+}
+
+test "a casting vote against the question loses a tie, and isn't added to the noes" {
+  rule: CastingRule = each(
+    :chair_casts(:no),
+    :status_quo,
+    :denison(:ends_debate),
+    :denison(:amends),
+    :denison(:decides_finally),
+  )
+
+  expect sized(3, 3, 2).tally(society, rule)
+    == Tally { outcome: :lost, ayes: 3, noes: 3, participants: 9, casting_vote: :no }
+}
+
+test "the chair has no casting vote when one side leads, even by one" {
+  tally = sized(4, 3, 2).tally(society, any_rule())
+  expect tally.outcome == :carried and tally.casting_vote is none
+}
+
+test "a casting vote doesn't make up a quorum" {
+  tally = sized(3, 3, 2).tally(StandingOrders { quorum: 7, floor: 5 }, any_rule())
+  expect tally.outcome == :void(:no_quorum) and tally.casting_vote is none
+}
+
+test "a chair who has voted still has the casting vote" {
+  expect recorded([1, 2, 100], [3, 4, 5]).tally(society, :chair_casts(:aye))
+    == Tally { outcome: :carried, ayes: 3, noes: 3, participants: 6, casting_vote: :aye }
 }
