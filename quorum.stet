@@ -10,7 +10,13 @@ must not panic
 pub type Member = distinct Int
 
 // The clerk's record of one division. A teller or the chair may also be among the voters.
-pub data Division { ayes: List<Member>, noes: List<Member>, tellers: List<Member>, chair: Member }
+pub data Division {
+  ayes: List<Member>,
+  noes: List<Member>,
+  tellers: List<Member>,
+  chair: Member,
+  is_quorum_challenged: Bool = false,  // A quorum that's challenged is counted in either mode.
+}
 
 // The record has this member twice in one lobby, or in both. Only the clerk can say which entry is
 // the mistake, so it isn't tallied.
@@ -47,7 +53,8 @@ pub type Tally {
   pub readonly ayes: Size,
   pub readonly noes: Size,
   pub readonly participants: Size,
-  pub readonly casting_vote: Side?,  // This is never included in the ayes or the noes.
+  pub readonly casting_vote: Side?,       // This is never included in the ayes or the noes.
+  pub readonly is_quorum_presumed: Bool,  // It wasn't counted, so it may or may not have been met.
 }
 
 Tally is Equal
@@ -67,15 +74,48 @@ pub fn Division.tally(self, orders: StandingOrders, rule: CastingRule) -> Tally 
   }
 
   claim if succeeds { result.follows_the_votes(rule) }
+  claim if succeeds { not result.is_quorum_presumed }
 
-  decide(@count(), orders, rule)
+  decide(@count(), orders, rule, is_quorum_presumed: false)
+}
+
+// Tallies a division without counting its quorum, unless that has been challenged. The floor still
+// applies. This is a function of its own, and not an option, so that a program can ban it.
+pub restricted fn Division.tally_presuming_quorum(
+  self,
+  orders: StandingOrders,
+  rule: CastingRule,
+) -> Tally fails VotedTwice uses nothing {
+  weakens "A question can be decided by fewer voters than the quorum, unless it's challenged."
+
+  claim fails == not @has_distinct_voters()
+  claim if fails VotedTwice { member } { @votes_by(member) > 1 }
+  claim if succeeds { result.reports(self) }
+  claim if succeeds {
+    (result.outcome is :void(:below_floor)) == (@participants() < orders.floor)
+  }
+
+  claim if succeeds and @participants() >= orders.floor {
+    (result.outcome is :void(:no_quorum))
+      == (@is_quorum_challenged and @voters().size < orders.quorum)
+  }
+
+  claim if succeeds { result.follows_the_votes(rule) }
+  claim if succeeds { result.is_quorum_presumed == not @is_quorum_challenged }
+
+  decide(@count(), orders, rule, is_quorum_presumed: not @is_quorum_challenged)
 }
 
 type Count { ayes: Size, noes: Size, participants: Size }
 
-fn decide(count: Count, orders: StandingOrders, rule: CastingRule) -> Tally {
+fn decide(
+  count: Count,
+  orders: StandingOrders,
+  rule: CastingRule,
+  is_quorum_presumed: Bool,
+) -> Tally {
   Count { ayes, noes, participants } = count
-  shortfall = count.shortfall(orders)
+  shortfall = count.shortfall(orders, is_quorum_presumed)
   casting_vote = if shortfall is none and ayes == noes { side_cast(rule) } else { none }
   winner: Side? = if ayes > noes { :aye } else if noes > ayes { :no } else { casting_vote }
   outcome: Outcome = match (shortfall, winner) {
@@ -85,7 +125,7 @@ fn decide(count: Count, orders: StandingOrders, rule: CastingRule) -> Tally {
     (none, none) => :tied
   }
 
-  Tally { outcome, ayes, noes, participants, casting_vote }
+  Tally { outcome, ayes, noes, participants, casting_vote, is_quorum_presumed }
 }
 
 fn side_cast(rule: CastingRule) -> Side? {
@@ -98,9 +138,9 @@ fn side_cast(rule: CastingRule) -> Side? {
   }
 }
 
-fn Count.shortfall(self, orders: StandingOrders) -> Shortfall? {
+fn Count.shortfall(self, orders: StandingOrders, is_quorum_presumed: Bool) -> Shortfall? {
   if @participants < orders.floor { return :below_floor }
-  if @ayes + @noes < orders.quorum { return :no_quorum }
+  if not is_quorum_presumed and @ayes + @noes < orders.quorum { return :no_quorum }
   none
 }
 

@@ -40,8 +40,15 @@ fn sized(ayes: Size, noes: Size, tellers: Size) -> Division {
 const society = StandingOrders { quorum: 6, floor: 5 }
 
 test "a quorate division goes to the side with more votes" {
-  expect sized(4, 2, 2).tally(society, :no_casting_vote)
-    == Tally { outcome: :carried, ayes: 4, noes: 2, participants: 9, casting_vote: none }
+  expect sized(4, 2, 2).tally(society, :no_casting_vote) == Tally {
+    outcome: :carried,
+    ayes: 4,
+    noes: 2,
+    participants: 9,
+    casting_vote: none,
+    is_quorum_presumed: false,
+  }
+
   expect sized(2, 4, 2).tally(society, :no_casting_vote).outcome == :lost
   expect sized(3, 3, 2).tally(society, :no_casting_vote).outcome == :tied
 }
@@ -61,8 +68,14 @@ test "a quorate division is still void below the floor" {
 }
 
 test "a void division still reports its votes" {
-  expect sized(2, 1, 0).tally(society, :no_casting_vote)
-    == Tally { outcome: :void(:below_floor), ayes: 2, noes: 1, participants: 4, casting_vote: none }
+  expect sized(2, 1, 0).tally(society, :no_casting_vote) == Tally {
+    outcome: :void(:below_floor),
+    ayes: 2,
+    noes: 1,
+    participants: 4,
+    casting_vote: none,
+    is_quorum_presumed: false,
+  }
 }
 
 test "a repeated vote is refused, and doesn't make up a quorum" {
@@ -77,8 +90,14 @@ fn any_rule() -> CastingRule {
 
 test "a casting vote for the question carries a tie, and isn't added to the ayes" {
   rule: CastingRule = each(:chair_casts(:aye), :denison(:continues_debate))
-  expect sized(3, 3, 2).tally(society, rule)
-    == Tally { outcome: :carried, ayes: 3, noes: 3, participants: 9, casting_vote: :aye }
+  expect sized(3, 3, 2).tally(society, rule) == Tally {
+    outcome: :carried,
+    ayes: 3,
+    noes: 3,
+    participants: 9,
+    casting_vote: :aye,
+    is_quorum_presumed: false,
+  }
 }
 
 test "a casting vote against the question loses a tie, and isn't added to the noes" {
@@ -90,8 +109,14 @@ test "a casting vote against the question loses a tie, and isn't added to the no
     :denison(:decides_finally),
   )
 
-  expect sized(3, 3, 2).tally(society, rule)
-    == Tally { outcome: :lost, ayes: 3, noes: 3, participants: 9, casting_vote: :no }
+  expect sized(3, 3, 2).tally(society, rule) == Tally {
+    outcome: :lost,
+    ayes: 3,
+    noes: 3,
+    participants: 9,
+    casting_vote: :no,
+    is_quorum_presumed: false,
+  }
 }
 
 test "the chair has no casting vote when one side leads, even by one" {
@@ -105,6 +130,41 @@ test "a casting vote doesn't make up a quorum" {
 }
 
 test "a chair who has voted still has the casting vote" {
-  expect recorded([1, 2, 100], [3, 4, 5]).tally(society, :chair_casts(:aye))
-    == Tally { outcome: :carried, ayes: 3, noes: 3, participants: 6, casting_vote: :aye }
+  expect recorded([1, 2, 100], [3, 4, 5]).tally(society, :chair_casts(:aye)) == Tally {
+    outcome: :carried,
+    ayes: 3,
+    noes: 3,
+    participants: 6,
+    casting_vote: :aye,
+    is_quorum_presumed: false,
+  }
+}
+
+test "a presumed quorum accepts fewer votes, and the tally says so" {
+  division = sized(2, 1, 2)
+  expect division.tally(society, :status_quo).outcome == :void(:no_quorum)
+  tally = division.tally_presuming_quorum(society, :status_quo)
+  expect tally.outcome == :carried and tally.is_quorum_presumed
+}
+
+test "a presumed quorum stops at the floor" {
+  expect sized(2, 0, 2).tally_presuming_quorum(society, any_rule()).outcome == :carried
+  expect sized(1, 0, 2).tally_presuming_quorum(society, :status_quo).outcome == :void(:below_floor)
+}
+
+test "voters who also tell don't lift a division to the floor" {
+  tally = recorded([1, 2], [3], [1, 3]).tally_presuming_quorum(society, :status_quo)
+  expect tally.outcome == :void(:below_floor) and tally.participants == 4
+}
+
+test "a quorum that's challenged is counted" {
+  division = Division { ..sized(each(4, 5), 1, 2), is_quorum_challenged: true }
+  tally = division.tally_presuming_quorum(society, :status_quo)
+  expect tally.outcome == if tally.ayes == 5 { :carried } else { :void(:no_quorum) }
+  expect not tally.is_quorum_presumed
+}
+
+test "a division with no votes is a tie if it reaches the floor" {
+  expect sized(0, 0, 4).tally_presuming_quorum(society, :chair_casts(:aye)).outcome == :carried
+  expect sized(0, 0, 4).tally_presuming_quorum(society, :no_casting_vote).outcome == :tied
 }
