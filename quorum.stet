@@ -202,7 +202,7 @@ pub spec fn Division.votes_by(self, member: Member) -> Int {
 pub spec fn Division.participants(self) -> Int { head_count(@voters() + @tellers + [@chair]) }
 
 // How many different members a list names.
-spec fn head_count(members: [Member]) -> Int {
+pub spec fn head_count(members: [Member]) -> Int {
   last = members.last() else return 0
   earlier = members[..members.size - 1]
   head_count(earlier) + if earlier.has(last) { 0 } else { 1 }

@@ -168,3 +168,75 @@ test "a division with no votes is a tie if it reaches the floor" {
   expect sized(0, 0, 4).tally_presuming_quorum(society, :chair_casts(:aye)).outcome == :carried
   expect sized(0, 0, 4).tally_presuming_quorum(society, :no_casting_vote).outcome == :tied
 }
+
+// The roll is short, so that members often have several parts and divisions often tie.
+const roll_size = 8
+
+type Seat = Int where 0 <= it < roll_size
+type Threshold = Int where 0 <= it <= roll_size + 1
+
+// What one member did, from which both the record and the expected tally are worked out.
+data Conduct { vote: Side?, tells: Bool }
+
+test "both modes agree with a count of the members, one at a time" (
+  roll: [Conduct; roll_size],
+  chair: Seat,
+  quorum: Threshold,
+  floor: Threshold,
+  rule: CastingRule,
+  is_quorum_challenged: Bool,
+) {
+  var division = Division {
+    ayes: [],
+    noes: [],
+    tellers: [],
+    chair: Member(chair),
+    is_quorum_challenged,
+  }
+
+  var participants = 0
+  for seat, conduct in roll {
+    if conduct.vote == :aye { division.ayes.push(Member(seat)) }
+    if conduct.vote == :no { division.noes.push(Member(seat)) }
+    if conduct.tells { division.tellers.push(Member(seat)) }
+    if conduct.vote is not none or conduct.tells or seat == chair { participants += 1 }
+  }
+
+  ayes = roll.count(conduct => conduct.vote == :aye)
+  noes = roll.count(conduct => conduct.vote == :no)
+  orders = StandingOrders { quorum, floor }
+  for asks_to_presume in [false, true] {
+    tally = if asks_to_presume {
+      division.tally_presuming_quorum(orders, rule)
+    } else {
+      division.tally(orders, rule)
+    }
+
+    needs_quorum = is_quorum_challenged or not asks_to_presume
+    expect (tally.ayes, tally.noes, tally.participants) == (ayes, noes, participants)
+    expect tally.outcome
+      == if participants < floor {
+        :void(:below_floor)
+      } else if needs_quorum and ayes + noes < quorum {
+        :void(:no_quorum)
+      } else {
+        expected_outcome((ayes - noes).sign(), rule)
+      }
+  }
+}
+
+table expected_outcome(lead: Int, rule: CastingRule) -> Outcome {
+  1 | _                => :carried
+  0 | :no_casting_vote => :tied
+  0 | :chair_casts(:aye) or :denison(:continues_debate) => :carried
+  _ | _                => :lost
+}
+
+test "a very large division is tallied, and its last vote is checked" {
+  var division = sized(50_000, 49_999, 4)
+  expect division.tally(society, :status_quo).participants == 100_004
+  division.noes.push(Member(0))
+  expect division.tally_presuming_quorum(society, :status_quo) fails VotedTwice {
+    member: Member(0),
+  }
+}

@@ -1,0 +1,62 @@
+// The harm that a tally must never do, worded without regard to how it's worked out. This file is
+// only here for its proofs, and the package's users can't import it.
+import ./quorum { CastingRule, Division, Member, Outcome, StandingOrders, head_count }
+
+must be proved
+
+// However a few members share out the parts of voter, teller and chair, they decide nothing.
+pub proof fn too_few_decide_nothing(
+  room: [Member],
+  division: Division,
+  orders: StandingOrders,
+  rule: CastingRule,
+) {
+  require room.size < orders.floor
+  require room.has(division.chair)
+  require every member in division.ayes + division.noes + division.tellers { room.has(member) }
+
+  claim if division.tally(orders, rule) returns tally { tally.outcome is :void(_) }
+  claim if division.tally_presuming_quorum(orders, rule) returns tally { tally.outcome is :void(_) }
+
+  head_count_fits(division.voters() + division.tellers + [division.chair], room)
+}
+
+// Neither the chair nor a presumed quorum can hand a question to the smaller side.
+pub proof fn the_minority_never_wins(
+  division: Division,
+  orders: StandingOrders,
+  rule: CastingRule,
+) {
+  spec loser = if division.ayes.size < division.noes.size { Outcome.carried } else { Outcome.lost }
+
+  require division.ayes.size != division.noes.size
+
+  claim if division.tally(orders, rule) returns tally { tally.outcome != loser }
+  claim if division.tally_presuming_quorum(orders, rule) returns tally { tally.outcome != loser }
+}
+
+// A clerk can't change a valid result by choosing the other mode.
+pub proof fn presuming_overturns_nothing(
+  division: Division,
+  orders: StandingOrders,
+  rule: CastingRule,
+) {
+  claim if division.tally(orders, rule) returns counted and counted.outcome is not :void(_) {
+    division.tally_presuming_quorum(orders, rule) returns presumed
+      and presumed.outcome == counted.outcome
+  }
+}
+
+proof fn head_count_fits(members: [Member], room: [Member]) {
+  require every member in members { room.has(member) }
+
+  claim head_count(members) <= room.size
+
+  last = members.last() else return
+  earlier = members[..members.size - 1]
+  if earlier.has(last) {
+    head_count_fits(earlier, room)
+  } else {
+    head_count_fits(earlier, room.filter(member => member != last))
+  }
+}
