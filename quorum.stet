@@ -59,6 +59,23 @@ pub type Tally {
 
 Tally is Equal
 
+// A line for the minutes, such as "Ayes 3, noes 3: lost on the chair's casting vote".
+Tally is Shown {
+  fn text(self) -> Text {
+    verdict = match @outcome {
+      :carried => "carried"
+      :lost => "lost"
+      :tied => "tied"
+      :void(:below_floor) => "void, as voters, tellers and chair are below the floor"
+      :void(:no_quorum) => "void, as there is no quorum"
+    }
+
+    casting = if @casting_vote is none { "" } else { " on the chair's casting vote" }
+    mark = if @is_quorum_presumed { " (quorum presumed)" } else { "" }
+    "Ayes {@ayes}, noes {@noes}: {verdict}{casting}{mark}"
+  }
+}
+
 // Tallies a division, and counts its quorum from the members who voted.
 pub fn Division.tally(self, orders: StandingOrders, rule: CastingRule) -> Tally fails VotedTwice
     uses nothing {

@@ -240,3 +240,17 @@ test "a very large division is tallied, and its last vote is checked" {
     member: Member(0),
   }
 }
+
+test "a tally reads as a line for the minutes" {
+  expect "{sized(4, 2, 2).tally(society, :status_quo)}" == "Ayes 4, noes 2: carried"
+  expect "{sized(3, 3, 2).tally(society, :no_casting_vote)}" == "Ayes 3, noes 3: tied"
+  expect "{sized(2, 1, 2).tally(society, :status_quo)}"
+    == "Ayes 2, noes 1: void, as there is no quorum"
+  expect "{sized(1, 0, 2).tally(society, :status_quo)}"
+    == "Ayes 1, noes 0: void, as voters, tellers and chair are below the floor"
+}
+
+test "the minutes record a casting vote and a presumed quorum" {
+  expect "{sized(1, 1, 2).tally_presuming_quorum(society, :status_quo)}"
+    == "Ayes 1, noes 1: lost on the chair's casting vote (quorum presumed)"
+}
