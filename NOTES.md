@@ -12,3 +12,10 @@
 4. In any mode, a question whose voters, tellers and chair fall below the floor is void.
 5. A question that isn't void goes to the side with more votes. The chair's casting vote settles only a tie, by the rule that the caller names.
 6. A quorum is never presumed unless the caller asks for it and nobody has challenged it, and the result says when it was.
+
+## Other rules
+- A division that's below both the floor and the quorum is reported as below the floor.
+- A void tally still reports its ayes, noes and participants.
+- A tally is marked as presumed whenever its quorum wasn't counted, even if enough members voted or the question is void.
+- A division needs a chair, but may have any number of tellers, including none. The chair may be a teller, and a teller who is listed twice counts once.
+- A member who is present and abstains isn't recorded, and counts toward neither the quorum nor the floor, unless they tell or take the chair.
