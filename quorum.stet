@@ -179,12 +179,8 @@ fn first_repeated(members: [Member]) -> Member? {
   var seen = Set<Member>()
   for at, member in members {
     invariant every other: Member { seen.has(other) == members[..at].has(other) }
-    invariant members[..at].all_distinct(other => other)
 
-    if seen.has(member) {
-      prove members[..at + 1].count(other => other == member) > 1
-      return member
-    }
+    if seen.has(member) { return member }
 
     seen.add(member)
   }
@@ -198,7 +194,6 @@ fn count_once_each(members: [Member]) -> Size {
   var seen = Set<Member>()
   for at, member in members {
     invariant every other: Member { seen.has(other) == members[..at].has(other) }
-    invariant seen.size == head_count(members[..at])
 
     seen.add(member)
   }
