@@ -1,0 +1,38 @@
+# Read by the scripts in test/. It leaves them in a new project that has added this package as
+# README.md says to, so that they see just what a user would.
+set -eu
+
+package=$PWD
+project=$(mktemp -d)
+trap 'rm -rf "$project"' EXIT
+
+fail() {
+  printf '%s\n' "$@" >&2
+  exit 1
+}
+
+# Prints the lines of README.md that a sed script picks.
+readme() {
+  sed -n "$1" "$package/README.md" | grep . || fail "README.md has nothing for: $1"
+}
+
+expect_same() {
+  [ "$1" = "$2" ] || fail "expected:" "$2" "found:" "$1"
+}
+
+# Runs the program on standard input, which has to print $1.
+expect_prints() {
+  cat > src/main.stet
+  printed=$(stet run)
+  expect_same "$printed" "$1"
+}
+
+example=$(readme '/^```stet$/,/^```$/{/^```/!p;}')
+example_prints=$(readme 's|^  Console.print(.*)  // ||p')
+name=$(readme 's|^    stet add DIR ||p')
+
+cd "$project"
+mkdir src
+grep '^stet ' "$package/package.stet" > package.stet
+echo 'fn main() {}' > src/main.stet
+stet add "$package" "$name"
