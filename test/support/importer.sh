@@ -27,6 +27,15 @@ expect_prints() {
   expect_same "$printed" "$1"
 }
 
+# Builds the program on standard input, which has to be refused with the error $1, about $2.
+# The reason is checked so that a slip in the program itself can't pass for a refusal.
+expect_refused() {
+  cat > src/main.stet
+  if errors=$(stet build 2>&1); then fail "this program built:" "$(cat src/main.stet)"; fi
+  printf '%s\n' "$errors" | grep -F "error: $1: " | grep -qF "$2" ||
+    fail "expected the error $1, about $2, and found:" "$errors"
+}
+
 example=$(readme '/^```stet$/,/^```$/{/^```/!p;}')
 example_prints=$(readme 's|^  Console.print(.*)  // ||p')
 name=$(readme 's|^    stet add DIR ||p')
