@@ -56,12 +56,18 @@ pub type Tally {
   pub readonly casting_vote: Side?,       // This is never included in the ayes or the noes.
   pub readonly is_quorum_presumed: Bool,  // It wasn't counted, so it may or may not have been met.
 }
+  // A casting vote settles a tie, and the question goes its way.
+  claim if @casting_vote is some(side) {
+    @ayes == @noes and @outcome == if side is :aye { Outcome.carried } else { Outcome.lost }
+  }
 
 Tally is Equal
 
 // A line for the minutes, such as "Ayes 3, noes 3: lost on the chair's casting vote".
 Tally is Shown {
   fn text(self) -> Text {
+    claim result.bytes == "Ayes {@ayes}, noes {@noes}: ".bytes + @minuted()
+
     verdict = match @outcome {
       :carried => "carried"
       :lost => "lost"
@@ -237,4 +243,19 @@ pub spec fn Tally.follows_the_votes(self, rule: CastingRule) -> Bool {
       @outcome is :carried and @casting_vote == :aye
     else => @outcome is :lost and @casting_vote == :no
   }
+}
+
+// What the minutes say after the votes.
+spec fn Tally.minuted(self) -> [u8] {
+  verdict = match (@outcome, @casting_vote) {
+    (:carried, none) => "carried"
+    (:carried, some(_)) => "carried on the chair's casting vote"
+    (:lost, none) => "lost"
+    (:lost, some(_)) => "lost on the chair's casting vote"
+    (:tied, _) => "tied"
+    (:void(:below_floor), _) => "void, as voters, tellers and chair are below the floor"
+    (:void(:no_quorum), _) => "void, as there is no quorum"
+  }
+
+  if @is_quorum_presumed { verdict.bytes + " (quorum presumed)".bytes } else { verdict.bytes }
 }

@@ -243,6 +243,7 @@ test "a very large division is tallied, and its last vote is checked" {
 
 test "a tally reads as a line for the minutes" {
   expect "{sized(4, 2, 2).tally(society, :status_quo)}" == "Ayes 4, noes 2: carried"
+  expect "{sized(2, 4, 2).tally(society, :status_quo)}" == "Ayes 2, noes 4: lost"
   expect "{sized(3, 3, 2).tally(society, :no_casting_vote)}" == "Ayes 3, noes 3: tied"
   expect "{sized(2, 1, 2).tally(society, :status_quo)}"
     == "Ayes 2, noes 1: void, as there is no quorum"
@@ -253,4 +254,25 @@ test "a tally reads as a line for the minutes" {
 test "the minutes record a casting vote and a presumed quorum" {
   expect "{sized(1, 1, 2).tally_presuming_quorum(society, :status_quo)}"
     == "Ayes 1, noes 1: lost on the chair's casting vote (quorum presumed)"
+}
+
+test "a tie under a counted quorum is minuted with its casting vote" {
+  division = sized(3, 3, 2)
+  expect "{division.tally(society, :chair_casts(:aye))}"
+    == "Ayes 3, noes 3: carried on the chair's casting vote"
+  expect "{division.tally(society, :chair_casts(:no))}"
+    == "Ayes 3, noes 3: lost on the chair's casting vote"
+}
+
+fn presumed_line(ayes: Size, noes: Size, rule: CastingRule) -> Text {
+  "{sized(ayes, noes, 2).tally_presuming_quorum(society, rule)}"
+}
+
+test presumed_line {
+  2, 1, :status_quo        => "Ayes 2, noes 1: carried (quorum presumed)"
+  1, 2, :chair_casts(:aye) => "Ayes 1, noes 2: lost (quorum presumed)"
+  1, 1, :no_casting_vote   => "Ayes 1, noes 1: tied (quorum presumed)"
+  1, 1, :chair_casts(:aye) => "Ayes 1, noes 1: carried on the chair's casting vote (quorum presumed)"
+  0, 0, :chair_casts(:aye) => "Ayes 0, noes 0: void, as voters, tellers and chair are below the floor (quorum presumed)"
+  1200, 34, :status_quo    => "Ayes 1200, noes 34: carried (quorum presumed)"
 }
