@@ -21,6 +21,55 @@ pub proof fn too_few_decide_nothing(
   head_count_fits(division.voters() + division.tellers + [division.chair], room)
 }
 
+// However their votes are recorded, and whoever tells or takes the chair, too few voters decide
+// nothing where the quorum is counted.
+pub proof fn too_few_voters_decide_nothing(
+  voters: [Member],
+  division: Division,
+  orders: StandingOrders,
+  rule: CastingRule,
+) {
+  require voters.size < orders.quorum
+  require every member in division.ayes + division.noes { voters.has(member) }
+
+  claim if division.tally(orders, rule) returns tally { tally.outcome is :void(_) }
+  claim if division.is_quorum_challenged
+      and division.tally_presuming_quorum(orders, rule) returns tally {
+    tally.outcome is :void(_)
+  }
+
+  head_count_fits(division.voters(), voters)
+  if division.has_distinct_voters() { head_count_covers(division.voters(), division.voters()) }
+}
+
+// Members who turn out in enough numbers, and vote once each, never have their question thrown out.
+pub proof fn enough_members_are_heard(
+  room: [Member],
+  division: Division,
+  orders: StandingOrders,
+  rule: CastingRule,
+) {
+  require room.size >= orders.floor and room.all_distinct(member => member)
+  require every member in room {
+    division.ayes.has(member)
+      or division.noes.has(member)
+      or division.tellers.has(member)
+      or division.chair == member
+  }
+
+  require (division.ayes + division.noes).all_distinct(member => member)
+
+  claim if division.ayes.size + division.noes.size >= orders.quorum {
+    division.tally(orders, rule) returns tally and tally.outcome is not :void(_)
+  }
+
+  claim if not division.is_quorum_challenged {
+    division.tally_presuming_quorum(orders, rule) returns tally and tally.outcome is not :void(_)
+  }
+
+  head_count_covers(division.voters() + division.tellers + [division.chair], room)
+}
+
 // Neither the chair nor a presumed quorum can hand a question to the smaller side.
 pub proof fn the_minority_never_wins(
   division: Division,
@@ -47,6 +96,19 @@ pub proof fn presuming_overturns_nothing(
   }
 }
 
+// Once a member challenges the quorum, the clerk's choice of mode makes no difference at all.
+pub proof fn a_challenge_is_never_ignored(
+  division: Division,
+  orders: StandingOrders,
+  rule: CastingRule,
+) {
+  require division.is_quorum_challenged
+
+  claim if division.tally_presuming_quorum(orders, rule) returns challenged {
+    division.tally(orders, rule) returns counted and counted == challenged
+  }
+}
+
 proof fn head_count_fits(members: [Member], room: [Member]) {
   require every member in members { room.has(member) }
 
@@ -58,5 +120,20 @@ proof fn head_count_fits(members: [Member], room: [Member]) {
     head_count_fits(earlier, room)
   } else {
     head_count_fits(earlier, room.filter(member => member != last))
+  }
+}
+
+proof fn head_count_covers(members: [Member], room: [Member]) {
+  require room.all_distinct(member => member)
+  require every member in room { members.has(member) }
+
+  claim head_count(members) >= room.size
+
+  last = members.last() else return
+  earlier = members[..members.size - 1]
+  if earlier.has(last) {
+    head_count_covers(earlier, room)
+  } else {
+    head_count_covers(earlier, room.filter(member => member != last))
   }
 }
