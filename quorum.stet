@@ -4,6 +4,7 @@ pub module
 
 must be proved
 must not panic
+must terminate
 
 // A member's number on the roll. It isn't a name, since two spellings of one name would be counted
 // as two members.
