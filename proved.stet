@@ -39,7 +39,6 @@ pub proof fn too_few_voters_decide_nothing(
   }
 
   head_count_fits(division.voters(), voters)
-  if division.has_distinct_voters() { head_count_covers(division.voters(), division.voters()) }
 }
 
 // Members who turn out in enough numbers, and vote once each, never have their question thrown out.
