@@ -53,5 +53,18 @@ These hold in both modes, for every division, standing orders and rule:
 - A quorum is presumed, and the tally's `is_quorum_presumed` is set, exactly when you ask for that and nobody has challenged it.
 - A question that isn't void goes to the side with more votes. Only a tie gets a casting vote, which is the one in the table above.
 - Presuming a quorum never changes an outcome that wasn't void.
+- Once the quorum is challenged, both calls give the same tally.
+- A printed tally gives its ayes, its noes and its outcome, with the reason if it's void. It says "on the chair's casting vote" exactly when there was one, and "(quorum presumed)" exactly when it was.
+- A tally always finishes, and doesn't panic, given enough memory.
 
-The wording of a printed tally or failure is only tested. Nothing checks that a number is on your roll, or that the quorum and the floor are the ones in your standing orders.
+The proofs start from the division and the orders that you pass in. Nothing checks that a number is on your roll, that a challenge was recorded, or that the quorum and the floor are the ones in your standing orders. So the ban doesn't stop a program from passing a quorum of 0.
+
+## What's only tested
+The wording of a `VotedTwice` failure is only tested.
+
+The ban and a tally's read-only fields aren't proved. The compiler enforces them when it builds your program, and the scripts in test/ add the package to a new program to check that:
+- The example above runs, and prints what its comment says.
+- The ban above refuses `tally_presuming_quorum` and allows `tally`, as does `nobody may use other opt-outs`.
+- The program can't make a `Tally` or alter one, and has no third way to tally a division.
+
+To check all of this, run `stet prove --thorough` and then `stet test --thorough --scripts`.
