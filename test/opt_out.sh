@@ -25,6 +25,13 @@ $example
 END
 done
 
+# README's ban holds for the project's second command too.
+printf '%s\n\n%s\n' "$unlimited" "$readme_ban" > package.stet
+mkdir src/minutes
+printf '%s\n' "$presuming" > src/minutes/main.stet
+expect_build_error over-limits "$call" src/minutes/main.stet
+rm -r src/minutes
+
 # It's `restricted`, so a caller that lists what it uses has to name it.
 printf '%s\n' "$unlimited" > package.stet
 with_uses() { printf '%s\n' "$1" | sed 's/^fn main() {/fn main() uses Console, Log {/'; }

@@ -27,13 +27,20 @@ expect_prints() {
   expect_same "$printed" "$1"
 }
 
-# Builds the program on standard input, which has to be refused with the error $1, about $2.
+# Runs `stet build` with the arguments after $2. It has to fail with the error $1, about $2.
 # The reason is checked so that a slip in the program itself can't pass for a refusal.
+expect_build_error() {
+  code=$1 subject=$2
+  shift 2
+  if errors=$(stet build "$@" 2>&1); then fail "this built: $*" "$(cat "$1")"; fi
+  printf '%s\n' "$errors" | grep -F "error: $code: " | grep -qF "$subject" ||
+    fail "expected the error $code, about $subject, and found:" "$errors"
+}
+
+# Builds the program on standard input, which has to be refused with the error $1, about $2.
 expect_refused() {
   cat > src/main.stet
-  if errors=$(stet build 2>&1); then fail "this program built:" "$(cat src/main.stet)"; fi
-  printf '%s\n' "$errors" | grep -F "error: $1: " | grep -qF "$2" ||
-    fail "expected the error $1, about $2, and found:" "$errors"
+  expect_build_error "$1" "$2" src/main.stet
 }
 
 example=$(readme '/^```stet$/,/^```$/{/^```/!p;}')
