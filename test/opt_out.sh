@@ -4,7 +4,6 @@
 
 call=Division.tally_presuming_quorum
 presuming=$(printf '%s\n' "$example" | sed 's/division\.tally(/division.tally_presuming_quorum(/')
-readme_ban=$(readme '/^    limits /,/^$/s/^    //p')
 unlimited=$(cat package.stet)
 
 # With no ban, the call works.

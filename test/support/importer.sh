@@ -45,6 +45,7 @@ expect_refused() {
 
 example=$(readme '/^```stet$/,/^```$/{/^```/!p;}')
 example_prints=$(readme 's|^  Console.print(.*)  // ||p')
+readme_ban=$(readme '/^    limits/,/^$/s/^    //p')
 name=$(readme 's|^    stet add DIR ||p')
 
 cd "$project"
