@@ -12,7 +12,7 @@
 4. In any mode, a question whose voters, tellers and chair fall below the floor is void.
 5. A question that isn't void goes to the side with more votes. The chair's casting vote settles only a tie, by the rule that the caller names.
 6. A quorum is never presumed unless the caller asks for it and nobody has challenged it, and the result says when it was.
-7. A program can presume a quorum only through `tally_presuming_quorum`, which is a marked opt-out. A program that bans it can still call `tally`.
+7. A program can presume a quorum only through `tally_presuming_quorum`, which is a marked opt-out. README's ban covers every program and library in a project, and they can all still call `tally`.
 8. Another program gets a `Tally` only by tallying a division, and can't alter it.
 9. A printed tally gives its votes and its outcome, and says whenever there was a casting vote or the quorum was presumed.
 

@@ -39,10 +39,12 @@ To ask the chair only when there's a tie, tally with `:no_casting_vote`, and if 
 ## Presuming a quorum
 `division.tally_presuming_quorum(orders, rule)` accepts a division with fewer votes than the quorum, and marks the tally as presumed. If someone challenges the quorum, set the division's `is_quorum_challenged`, and it's counted as usual. demo/main.stet shows both modes.
 
-A strict assembly can ban the call in its program's package.stet. A program that makes it then doesn't build.
+A strict assembly can ban the call in its project's package.stet. Any program or library there that makes it then doesn't build.
 
-    limits src/main.stet
+    limits
       nobody may use clerks/quorum.Division.tally_presuming_quorum
+
+A block that names a path, such as `limits src/main.stet`, bans the call only there. So if your package.stet already has such blocks, add the `nobody` line to each, and give every other program and library a block too.
 
 ## What's proved
 These hold in both modes, for every division, standing orders and rule:
@@ -65,6 +67,7 @@ The wording of a `VotedTwice` failure is only tested.
 The ban and a tally's read-only fields aren't proved. The compiler enforces them when it builds your program, and the scripts in test/ add the package to a new program to check that:
 - The example above runs, and prints what its comment says.
 - The ban above refuses `tally_presuming_quorum` and allows `tally`, as does `nobody may use other opt-outs`.
+- The ban above also reaches a second command, a helper module and a library, in src/ or outside it.
 - The program can't make a `Tally` or alter one, and has no third way to tally a division.
 
 To check all of this, run `stet prove --thorough` and then `stet test --thorough --scripts`.
