@@ -68,6 +68,7 @@ The ban and a tally's read-only fields aren't proved. The compiler enforces them
 - The example above runs, and prints what its comment says.
 - The ban above refuses `tally_presuming_quorum` and allows `tally`, as does `nobody may use other opt-outs`.
 - The ban above also reaches a second command, a helper module and a library, in src/ or outside it.
+- The program can't leave the quorum or the floor out of its orders.
 - The program can't make a `Tally` or alter one, and has no third way to tally a division.
 
 To check all of this, run `stet prove --thorough` and then `stet test --thorough --scripts`.

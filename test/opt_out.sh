@@ -40,3 +40,11 @@ END
 expect_prints "$example_prints" <<END
 $(with_uses "$example")
 END
+
+# Orders have to give both numbers, since with a default a caller could skip a count by omission.
+expect_refused missing-field StandingOrders <<END
+$(printf '%s\n' "$example" | sed 's/quorum: [0-9]*, //')
+END
+expect_refused missing-field StandingOrders <<END
+$(printf '%s\n' "$example" | sed 's/, floor: [0-9]*//')
+END
