@@ -34,6 +34,8 @@ A `Tally` has the `ayes`, the `noes`, the `participants`, any `casting_vote`, `i
 | `:denison(effect)` | Speaker Denison's rule: aye if the question `:continues_debate`, and no if it `:ends_debate`, `:amends` or `:decides_finally` |
 | `:no_casting_vote` | None, so the outcome is `:tied` |
 
+A chair who has already voted still gets the casting vote, and a division with no votes counts as a tie. Where your orders don't allow that, use `:no_casting_vote`.
+
 To ask the chair only when there's a tie, tally with `:no_casting_vote`, and if that's `:tied`, tally again with `:chair_casts`.
 
 ## Presuming a quorum
@@ -49,7 +51,7 @@ A block that names a path, such as `limits src/main.stet`, bans the call only th
 ## What's proved
 These hold in both modes, for every division, standing orders and rule:
 - The reported ayes and noes equal the votes recorded. A casting vote is never added to them.
-- No member number is counted twice. A division is refused exactly when a member has two votes in it, and the failure names such a member. One who has several parts is one participant.
+- No member number is counted twice in the ayes, the noes or the participants. A division is refused exactly when a member has two votes in it, and the failure names such a member. One who has several parts is one participant.
 - A question is void whenever its participants are below the floor.
 - Otherwise it's void exactly when its voters are below the quorum and the quorum isn't presumed.
 - A quorum is presumed, and the tally's `is_quorum_presumed` is set, exactly when you ask for that and nobody has challenged it.
