@@ -41,7 +41,8 @@ pub proof fn too_few_voters_decide_nothing(
   head_count_fits(division.voters(), voters)
 }
 
-// Members who turn out in enough numbers, and vote once each, never have their question thrown out.
+// Members who turn out in enough numbers, and are properly recorded, never have their question
+// thrown out.
 pub proof fn enough_members_are_heard(
   room: [Member],
   division: Division,
@@ -57,6 +58,7 @@ pub proof fn enough_members_are_heard(
   }
 
   require (division.ayes + division.noes).all_distinct(member => member)
+  require every member in division.ayes + division.noes { not division.abstainers.has(member) }
 
   claim if division.ayes.size + division.noes.size >= orders.quorum {
     division.tally(orders, rule) returns tally and tally.outcome is not :void(_)

@@ -10,13 +10,14 @@ must terminate
 // as two members.
 pub type Member = distinct Int
 
-// The clerk's record of one division. A teller or the chair may also be among the voters.
+// The clerk's record of one division. A teller or the chair may also vote or abstain.
 pub data Division {
   ayes: List<Member>,
   noes: List<Member>,
   tellers: List<Member>,
   chair: Member,
   is_quorum_challenged: Bool = false,  // A quorum that's challenged is counted in either mode.
+  abstainers: List<Member> = [],       // They count toward neither the quorum nor the floor.
 }
 
 // The record has this member twice in one lobby, or in both. Only the clerk can say which entry is
@@ -25,6 +26,15 @@ pub data VotedTwice { member: Member }
 
 VotedTwice is Shown {
   fn text(self) -> Text { "member {Int(@member)} is recorded as voting more than once" }
+}
+
+// The record has this member in a lobby and among the abstainers.
+pub data VotedAndAbstained { member: Member }
+
+VotedAndAbstained is Shown {
+  fn text(self) -> Text {
+    "member {Int(@member)} is recorded as both voting and abstaining"
+  }
 }
 
 // The quorum is the fewest voters who can decide a question. The floor is the fewest participants,
@@ -53,6 +63,7 @@ pub type Tally {
   pub readonly outcome: Outcome,
   pub readonly ayes: Size,
   pub readonly noes: Size,
+  pub readonly abstentions: Size,
   pub readonly participants: Size,
   pub readonly casting_vote: Side?,       // This is never included in the ayes or the noes.
   pub readonly is_quorum_presumed: Bool,  // It wasn't counted, so it may or may not have been met.
@@ -67,8 +78,9 @@ Tally is Equal
 // A line for the minutes, such as "Ayes 3, noes 3: lost on the chair's casting vote".
 Tally is Shown {
   fn text(self) -> Text {
-    claim result.bytes == "Ayes {@ayes}, noes {@noes}: ".bytes + @minuted()
+    claim result.bytes == @minuted_counts() + @minuted()
 
+    abstentions = if @abstentions == 0 { "" } else { ", abstentions {@abstentions}" }
     verdict = match @outcome {
       :carried => "carried"
       :lost => "lost"
@@ -79,15 +91,16 @@ Tally is Shown {
 
     casting = if @casting_vote is none { "" } else { " on the chair's casting vote" }
     mark = if @is_quorum_presumed { " (quorum presumed)" } else { "" }
-    "Ayes {@ayes}, noes {@noes}: {verdict}{casting}{mark}"
+    "Ayes {@ayes}, noes {@noes}{abstentions}: {verdict}{casting}{mark}"
   }
 }
 
 // Tallies a division, and counts its quorum from the members who voted.
-pub fn Division.tally(self, orders: StandingOrders, rule: CastingRule) -> Tally fails VotedTwice
-    uses nothing {
-  claim fails == not @has_distinct_voters()
+pub fn Division.tally(self, orders: StandingOrders, rule: CastingRule) -> Tally
+    fails VotedTwice | VotedAndAbstained uses nothing {
+  claim fails == not @is_in_order()
   claim if fails VotedTwice { member } { @votes_by(member) > 1 }
+  claim if fails VotedAndAbstained { member } { @voters().has(member) and @abstainers.has(member) }
   claim if succeeds { result.reports(self) }
   claim if succeeds {
     (result.outcome is :void(:below_floor)) == (@participants() < orders.floor)
@@ -109,11 +122,12 @@ pub restricted fn Division.tally_presuming_quorum(
   self,
   orders: StandingOrders,
   rule: CastingRule,
-) -> Tally fails VotedTwice uses nothing {
+) -> Tally fails VotedTwice | VotedAndAbstained uses nothing {
   weakens "A question can be decided by fewer voters than the quorum, unless it's challenged."
 
-  claim fails == not @has_distinct_voters()
+  claim fails == not @is_in_order()
   claim if fails VotedTwice { member } { @votes_by(member) > 1 }
+  claim if fails VotedAndAbstained { member } { @voters().has(member) and @abstainers.has(member) }
   claim if succeeds { result.reports(self) }
   claim if succeeds {
     (result.outcome is :void(:below_floor)) == (@participants() < orders.floor)
@@ -130,7 +144,7 @@ pub restricted fn Division.tally_presuming_quorum(
   decide(@count(), orders, rule, is_quorum_presumed: not @is_quorum_challenged)
 }
 
-type Count { ayes: Size, noes: Size, participants: Size }
+type Count { ayes: Size, noes: Size, abstentions: Size, participants: Size }
 
 fn decide(
   count: Count,
@@ -138,7 +152,7 @@ fn decide(
   rule: CastingRule,
   is_quorum_presumed: Bool,
 ) -> Tally {
-  Count { ayes, noes, participants } = count
+  Count { ayes, noes, abstentions, participants } = count
   shortfall = count.shortfall(orders, is_quorum_presumed)
   casting_vote = if shortfall is none and ayes == noes { side_cast(rule) } else { none }
   winner: Side? = if ayes > noes { :aye } else if noes > ayes { :no } else { casting_vote }
@@ -149,7 +163,7 @@ fn decide(
     (none, none) => :tied
   }
 
-  Tally { outcome, ayes, noes, participants, casting_vote, is_quorum_presumed }
+  Tally { outcome, ayes, noes, abstentions, participants, casting_vote, is_quorum_presumed }
 }
 
 fn side_cast(rule: CastingRule) -> Side? {
@@ -168,15 +182,26 @@ fn Count.shortfall(self, orders: StandingOrders, is_quorum_presumed: Bool) -> Sh
   none
 }
 
-fn Division.count(self) -> Count fails VotedTwice {
-  claim fails == not @has_distinct_voters()
+fn Division.count(self) -> Count fails VotedTwice | VotedAndAbstained {
+  claim fails == not @is_in_order()
   claim if fails VotedTwice { member } { @votes_by(member) > 1 }
+  claim if fails VotedAndAbstained { member } { @voters().has(member) and @abstainers.has(member) }
   claim if succeeds { result.ayes == @ayes.size and result.noes == @noes.size }
+  claim if succeeds { result.abstentions == head_count(@abstainers) }
   claim if succeeds { result.participants == @participants() }
 
-  if first_repeated(@ayes + @noes) is some(member) { fail VotedTwice { member } }
-  participants = count_once_each(@ayes + @noes + @tellers + [@chair])
-  Count { ayes: @ayes.size, noes: @noes.size, participants }
+  voters = @ayes + @noes
+  if first_repeated(voters) is some(member) { fail VotedTwice { member } }
+  if first_among(voters, @abstainers) is some(member) { fail VotedAndAbstained { member } }
+
+  abstentions = count_once_each(@abstainers)
+  participants = count_once_each(voters + @tellers + [@chair])
+  Count { ayes: @ayes.size, noes: @noes.size, abstentions, participants }
+}
+
+fn first_among(members: [Member], others: [Member]) -> Member? {
+  listed = Set.of(others)
+  members.first_where(member => listed.has(member))
 }
 
 fn first_repeated(members: [Member]) -> Member? {
@@ -214,6 +239,11 @@ pub spec fn Division.voters(self) -> [Member] { @ayes + @noes }
 
 pub spec fn Division.has_distinct_voters(self) -> Bool { @voters().all_distinct(member => member) }
 
+// Nothing in the record calls for a refusal.
+pub spec fn Division.is_in_order(self) -> Bool {
+  @has_distinct_voters() and every member in @voters() { not @abstainers.has(member) }
+}
+
 pub spec fn Division.votes_by(self, member: Member) -> Int {
   @voters().count(voter => voter == member)
 }
@@ -230,6 +260,7 @@ pub spec fn head_count(members: [Member]) -> Int {
 pub spec fn Tally.reports(self, division: Division) -> Bool {
   @ayes == division.ayes.size
     and @noes == division.noes.size
+    and @abstentions == head_count(division.abstainers)
     and @participants == division.participants()
 }
 
@@ -243,6 +274,15 @@ pub spec fn Tally.follows_the_votes(self, rule: CastingRule) -> Bool {
     :chair_casts(:aye) | :denison(:continues_debate) =>
       @outcome is :carried and @casting_vote == :aye
     else => @outcome is :lost and @casting_vote == :no
+  }
+}
+
+// What the minutes say before the outcome.
+spec fn Tally.minuted_counts(self) -> [u8] {
+  if @abstentions > 0 {
+    "Ayes {@ayes}, noes {@noes}, abstentions {@abstentions}: ".bytes
+  } else {
+    "Ayes {@ayes}, noes {@noes}: ".bytes
   }
 }
 

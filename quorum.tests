@@ -11,13 +11,14 @@ fn recorded(ayes: [Int], noes: [Int], tellers: [Int] = []) -> Division {
 }
 
 test "the voters, the tellers and the chair are all participants" {
-  expect recorded([1, 2, 3], [4], [5, 6]).count() == Count { ayes: 3, noes: 1, participants: 7 }
-  expect recorded([], []).count() == Count { ayes: 0, noes: 0, participants: 1 }
+  expect recorded([1, 2, 3], [4], [5, 6]).count()
+    == Count { ayes: 3, noes: 1, abstentions: 0, participants: 7 }
+  expect recorded([], []).count() == Count { ayes: 0, noes: 0, abstentions: 0, participants: 1 }
 }
 
 test "a member who has several parts in a division is one participant" {
   division = recorded([1, 100], [2], [1, 2, 3, 3, 100])
-  expect division.count() == Count { ayes: 2, noes: 1, participants: 4 }
+  expect division.count() == Count { ayes: 2, noes: 1, abstentions: 0, participants: 4 }
 }
 
 test "a member who is recorded as voting twice is named" {
@@ -44,6 +45,7 @@ test "a quorate division goes to the side with more votes" {
     outcome: :carried,
     ayes: 4,
     noes: 2,
+    abstentions: 0,
     participants: 9,
     casting_vote: none,
     is_quorum_presumed: false,
@@ -72,6 +74,7 @@ test "a void division still reports its votes" {
     outcome: :void(:below_floor),
     ayes: 2,
     noes: 1,
+    abstentions: 0,
     participants: 4,
     casting_vote: none,
     is_quorum_presumed: false,
@@ -94,6 +97,7 @@ test "a casting vote for the question carries a tie, and isn't added to the ayes
     outcome: :carried,
     ayes: 3,
     noes: 3,
+    abstentions: 0,
     participants: 9,
     casting_vote: :aye,
     is_quorum_presumed: false,
@@ -113,6 +117,7 @@ test "a casting vote against the question loses a tie, and isn't added to the no
     outcome: :lost,
     ayes: 3,
     noes: 3,
+    abstentions: 0,
     participants: 9,
     casting_vote: :no,
     is_quorum_presumed: false,
@@ -134,6 +139,7 @@ test "a chair who has voted still has the casting vote" {
     outcome: :carried,
     ayes: 3,
     noes: 3,
+    abstentions: 0,
     participants: 6,
     casting_vote: :aye,
     is_quorum_presumed: false,
@@ -176,7 +182,9 @@ type Seat = Int where 0 <= it < roll_size
 type Threshold = Int where 0 <= it <= roll_size + 1
 
 // What one member did, from which both the record and the expected tally are worked out.
-data Conduct { vote: Side?, tells: Bool }
+data Conduct { vote: Side?, abstains_otherwise: Bool, tells: Bool }
+
+fn Conduct.abstains(self) -> Bool { @vote is none and @abstains_otherwise }
 
 test "both modes agree with a count of the members, one at a time" (
   roll: [Conduct; roll_size],
@@ -198,6 +206,7 @@ test "both modes agree with a count of the members, one at a time" (
   for seat, conduct in roll {
     if conduct.vote == :aye { division.ayes.push(Member(seat)) }
     if conduct.vote == :no { division.noes.push(Member(seat)) }
+    if conduct.abstains() { division.abstainers.push(Member(seat)) }
     if conduct.tells { division.tellers.push(Member(seat)) }
     if conduct.vote is not none or conduct.tells or seat == chair { participants += 1 }
   }
@@ -214,6 +223,7 @@ test "both modes agree with a count of the members, one at a time" (
 
     needs_quorum = is_quorum_challenged or not asks_to_presume
     expect (tally.ayes, tally.noes, tally.participants) == (ayes, noes, participants)
+    expect tally.abstentions == roll.count(conduct => conduct.abstains())
     expect tally.outcome
       == if participants < floor {
         :void(:below_floor)
@@ -276,3 +286,51 @@ test presumed_line {
   0, 0, :chair_casts(:aye) => "Ayes 0, noes 0: void, as voters, tellers and chair are below the floor (quorum presumed)"
   1200, 34, :status_quo    => "Ayes 1200, noes 34: carried (quorum presumed)"
 }
+
+fn numbered(first: Int, last: Int) -> List<Member> {
+  List.filled_by(last - first + 1, at => Member(first + at))
+}
+
+const assembly = StandingOrders { quorum: 20, floor: 10 }
+
+// The ayes are numbered from 1, and the noes follow them. Members 91 and 92 tell.
+fn sitting(ayes: Size, noes: Size, abstainers: [Member] = []) -> Division {
+  Division {
+    ayes: numbered(1, ayes),
+    noes: numbered(ayes + 1, ayes + noes),
+    tellers: members([91, 92]),
+    chair: Member(100),
+    abstainers,
+  }
+}
+
+test "abstainers are minuted once each, and may include a teller" {
+  tally = sitting(40, 20, numbered(61, 65) + members([65, 91])).tally(assembly, :chair_casts(:aye))
+  expect (tally.abstentions, tally.participants) == (6, 63)
+  expect "{tally}" == "Ayes 40, noes 20, abstentions 6: carried"
+}
+
+test "abstainers make up neither the quorum nor the floor" {
+  abstainers = numbered(31, 80)
+  expect "{sitting(19, 0, abstainers).tally(assembly, :status_quo)}"
+    == "Ayes 19, noes 0, abstentions 50: void, as there is no quorum"
+  expect sitting(6, 0, abstainers).tally_presuming_quorum(assembly, :status_quo).outcome
+    == :void(:below_floor)
+}
+
+test "a chair who abstains still counts toward the floor, and has the casting vote" {
+  tally = sitting(10, 10, [Member(100)]).tally(assembly, :chair_casts(:aye))
+  expect tally.participants == 23
+  expect "{tally}" == "Ayes 10, noes 10, abstentions 1: carried on the chair's casting vote"
+}
+
+test "a member who both votes and abstains is named, even if the question would be void" {
+  division = each(sitting(30, 0, [Member(5)]), sitting(2, 3, members([6, 5])))
+  expect division.tally(assembly, :chair_casts(:aye)) fails VotedAndAbstained { member: Member(5) }
+  expect division.tally_presuming_quorum(assembly, :chair_casts(:aye)) fails VotedAndAbstained {
+    member: Member(5),
+  }
+}
+
+expect "{VotedAndAbstained { member: Member(5) }}"
+  == "member 5 is recorded as both voting and abstaining"

@@ -32,6 +32,7 @@ for forgery in \
   'tally.outcome = :carried' \
   'tally.ayes = 9' \
   'tally.noes = 9' \
+  'tally.abstentions = 9' \
   'tally.participants = 9' \
   'tally.casting_vote = :aye' \
   'tally.is_quorum_presumed = true' \
@@ -43,7 +44,7 @@ done
 
 # `decide` would presume a quorum past a ban, and on counts that no division recorded.
 expect_refused not-public quorum.decide <<END
-$(program 'count = quorum.Count { ayes: 9, noes: 0, participants: 9 }
+$(program 'count = quorum.Count { ayes: 9, noes: 0, abstentions: 0, participants: 9 }
   tally = quorum.decide(count, orders, :status_quo, is_quorum_presumed: true)')
 END
 
