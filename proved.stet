@@ -59,6 +59,7 @@ pub proof fn enough_members_are_heard(
 
   require (division.ayes + division.noes).all_distinct(member => member)
   require every member in division.ayes + division.noes { not division.abstainers.has(member) }
+  require every member in division.attendance() { division.admits(member) }
 
   claim if division.ayes.size + division.noes.size >= orders.quorum {
     division.tally(orders, rule) returns tally and tally.outcome is not :void(_)

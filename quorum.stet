@@ -18,6 +18,7 @@ pub data Division {
   chair: Member,
   is_quorum_challenged: Bool = false,  // A quorum that's challenged is counted in either mode.
   abstainers: List<Member> = [],       // They count toward neither the quorum nor the floor.
+  roll: List<Member>? = none,          // All the members. Without it, any number counts as one.
 }
 
 // The record has this member twice in one lobby, or in both. Only the clerk can say which entry is
@@ -35,6 +36,13 @@ VotedAndAbstained is Shown {
   fn text(self) -> Text {
     "member {Int(@member)} is recorded as both voting and abstaining"
   }
+}
+
+// A voter, an abstainer, a teller or the chair has this number, and the roll doesn't.
+pub data NotOnRoll { member: Member }
+
+NotOnRoll is Shown {
+  fn text(self) -> Text { "number {Int(@member)} is not on the roll" }
 }
 
 // The quorum is the fewest voters who can decide a question. The floor is the fewest participants,
@@ -97,10 +105,11 @@ Tally is Shown {
 
 // Tallies a division, and counts its quorum from the members who voted.
 pub fn Division.tally(self, orders: StandingOrders, rule: CastingRule) -> Tally
-    fails VotedTwice | VotedAndAbstained uses nothing {
+    fails VotedTwice | VotedAndAbstained | NotOnRoll uses nothing {
   claim fails == not @is_in_order()
   claim if fails VotedTwice { member } { @votes_by(member) > 1 }
   claim if fails VotedAndAbstained { member } { @voters().has(member) and @abstainers.has(member) }
+  claim if fails NotOnRoll { member } { @attendance().has(member) and not @admits(member) }
   claim if succeeds { result.reports(self) }
   claim if succeeds {
     (result.outcome is :void(:below_floor)) == (@participants() < orders.floor)
@@ -122,12 +131,13 @@ pub restricted fn Division.tally_presuming_quorum(
   self,
   orders: StandingOrders,
   rule: CastingRule,
-) -> Tally fails VotedTwice | VotedAndAbstained uses nothing {
+) -> Tally fails VotedTwice | VotedAndAbstained | NotOnRoll uses nothing {
   weakens "A question can be decided by fewer voters than the quorum, unless it's challenged."
 
   claim fails == not @is_in_order()
   claim if fails VotedTwice { member } { @votes_by(member) > 1 }
   claim if fails VotedAndAbstained { member } { @voters().has(member) and @abstainers.has(member) }
+  claim if fails NotOnRoll { member } { @attendance().has(member) and not @admits(member) }
   claim if succeeds { result.reports(self) }
   claim if succeeds {
     (result.outcome is :void(:below_floor)) == (@participants() < orders.floor)
@@ -182,10 +192,11 @@ fn Count.shortfall(self, orders: StandingOrders, is_quorum_presumed: Bool) -> Sh
   none
 }
 
-fn Division.count(self) -> Count fails VotedTwice | VotedAndAbstained {
+fn Division.count(self) -> Count fails VotedTwice | VotedAndAbstained | NotOnRoll {
   claim fails == not @is_in_order()
   claim if fails VotedTwice { member } { @votes_by(member) > 1 }
   claim if fails VotedAndAbstained { member } { @voters().has(member) and @abstainers.has(member) }
+  claim if fails NotOnRoll { member } { @attendance().has(member) and not @admits(member) }
   claim if succeeds { result.ayes == @ayes.size and result.noes == @noes.size }
   claim if succeeds { result.abstentions == head_count(@abstainers) }
   claim if succeeds { result.participants == @participants() }
@@ -193,15 +204,26 @@ fn Division.count(self) -> Count fails VotedTwice | VotedAndAbstained {
   voters = @ayes + @noes
   if first_repeated(voters) is some(member) { fail VotedTwice { member } }
   if first_among(voters, @abstainers) is some(member) { fail VotedAndAbstained { member } }
+  if @roll is some(roll) and first_outside(@present(), roll) is some(member) {
+    fail NotOnRoll { member }
+  }
 
   abstentions = count_once_each(@abstainers)
   participants = count_once_each(voters + @tellers + [@chair])
   Count { ayes: @ayes.size, noes: @noes.size, abstentions, participants }
 }
 
+// A member who has several parts is listed for each.
+fn Division.present(self) -> List<Member> { @ayes + @noes + @abstainers + @tellers + [@chair] }
+
 fn first_among(members: [Member], others: [Member]) -> Member? {
   listed = Set.of(others)
   members.first_where(member => listed.has(member))
+}
+
+fn first_outside(members: [Member], roll: [Member]) -> Member? {
+  listed = Set.of(roll)
+  members.first_where(member => not listed.has(member))
 }
 
 fn first_repeated(members: [Member]) -> Member? {
@@ -241,7 +263,15 @@ pub spec fn Division.has_distinct_voters(self) -> Bool { @voters().all_distinct(
 
 // Nothing in the record calls for a refusal.
 pub spec fn Division.is_in_order(self) -> Bool {
-  @has_distinct_voters() and every member in @voters() { not @abstainers.has(member) }
+  @has_distinct_voters()
+    and (every member in @voters() { not @abstainers.has(member) })
+    and (every member in @attendance() { @admits(member) })
+}
+
+pub spec fn Division.attendance(self) -> [Member] { @voters() + @abstainers + @tellers + [@chair] }
+
+pub spec fn Division.admits(self, member: Member) -> Bool {
+  if @roll is some(roll) { roll.has(member) } else { true }
 }
 
 pub spec fn Division.votes_by(self, member: Member) -> Int {

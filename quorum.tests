@@ -334,3 +334,34 @@ test "a member who both votes and abstains is named, even if the question would 
 
 expect "{VotedAndAbstained { member: Member(5) }}"
   == "member 5 is recorded as both voting and abstaining"
+
+test "a roll that has everyone changes nothing" {
+  division = sitting(40, 20, numbered(61, 65))
+  enrolled = Division { ..division, roll: numbered(1, 100) + [Member(7)] }
+  expect enrolled.tally(assembly, :status_quo) == division.tally(assembly, :status_quo)
+}
+
+test "a mistyped vote is named, and the question isn't reported as void" {
+  division = Division { ..sitting(0, 0), ayes: members([11, 12, 1300]), roll: numbered(1, 100) }
+  expect division.tally(assembly, :chair_casts(:aye)) fails NotOnRoll { member: Member(1300) }
+}
+
+test "the chair has to be on the roll" {
+  division = Division { ..sitting(30, 0), roll: numbered(1, 99) }
+  expect division.tally(assembly, :chair_casts(:aye)) fails NotOnRoll { member: Member(100) }
+}
+
+test "an aye, a no, an abstainer or a teller who isn't on the roll is named in both modes" {
+  stranger = Member(each(1, 30, 61, 92))
+  roll = numbered(1, 100).filter(member => member != stranger)
+  division = Division { ..sitting(20, 10, [Member(61)]), roll }
+  expect division.tally(assembly, :status_quo) fails NotOnRoll { member: stranger }
+  expect division.tally_presuming_quorum(assembly, :status_quo) fails NotOnRoll { member: stranger }
+}
+
+test "an empty roll is still a roll" {
+  division = Division { ..recorded([], []), roll: List<Member>() }
+  expect division.tally(assembly, :status_quo) fails NotOnRoll { member: Member(100) }
+}
+
+expect "{NotOnRoll { member: Member(1300) }}" == "number 1300 is not on the roll"
