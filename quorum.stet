@@ -49,9 +49,48 @@ NotOnRoll is Shown {
 // who are the voters, the tellers and the chair together. Either may be the larger.
 pub data StandingOrders { quorum: Size, floor: Size }
 
+// What a question needs in place of more ayes than noes.
+pub data SpecialMajority { share: Share, base: Base }
+
+// Each case holds a numerator and a denominator, as in `:at_least(2, 3)`.
+pub type Share = at_least(Int, Int) | more_than(Int, Int)
+
+Share is Shown {
+  fn text(self) -> Text {
+    match self {
+      :at_least(numerator, denominator) => "at least {numerator}/{denominator}"
+      :more_than(numerator, denominator) => "more than {numerator}/{denominator}"
+    }
+  }
+}
+
+pub type Base =
+  | voting       // The ayes and the noes.
+  | present      // The voters, the abstainers, the tellers and the chair.
+  | all_members  // Everyone on the roll.
+
+const max_denominator = 10_000
+
+// A share has to ask for over half of its base, and for no more than all of it. Its denominator is
+// from 1 to `max_denominator`.
+pub data ShareNotAllowed { share: Share }
+
+ShareNotAllowed is Shown {
+  fn text(self) -> Text { "{@share} is not an allowed share for a special majority" }
+}
+
+pub data NoRoll {}
+
+NoRoll is Shown {
+  fn text(self) -> Text { "a majority of all members needs a roll, and none was given" }
+}
+
+// What a special majority comes to in one division.
+pub data Requirement { majority: SpecialMajority, base_size: Size, ayes_needed: Size }
+
 pub type Side = aye | no
 
-// How the chair settles a tie.
+// How the chair settles a tie. There's never one under a special majority.
 pub type CastingRule =
   | chair_casts(Side)  // The chair chooses freely, and has chosen this side.
   | status_quo         // The chair always votes no.
@@ -73,8 +112,9 @@ pub type Tally {
   pub readonly noes: Size,
   pub readonly abstentions: Size,
   pub readonly participants: Size,
-  pub readonly casting_vote: Side?,       // This is never included in the ayes or the noes.
-  pub readonly is_quorum_presumed: Bool,  // It wasn't counted, so it may or may not have been met.
+  pub readonly casting_vote: Side?,        // This is never included in the ayes or the noes.
+  pub readonly is_quorum_presumed: Bool,   // It wasn't counted, so it may or may not have been met.
+  pub readonly requirement: Requirement?,  // This is none under a simple majority.
 }
   // A casting vote settles a tie, and the question goes its way.
   claim if @casting_vote is some(side) {
@@ -104,13 +144,23 @@ Tally is Shown {
 }
 
 // Tallies a division, and counts its quorum from the members who voted.
-pub fn Division.tally(self, orders: StandingOrders, rule: CastingRule) -> Tally
-    fails VotedTwice | VotedAndAbstained | NotOnRoll uses nothing {
-  claim fails == not @is_in_order()
+pub fn Division.tally(
+  self,
+  orders: StandingOrders,
+  rule: CastingRule,
+  majority: SpecialMajority? = none,
+) -> Tally fails VotedTwice | VotedAndAbstained | NotOnRoll | NoRoll | ShareNotAllowed
+    uses nothing {
+  claim fails == not (@is_in_order() and @can_apply(majority))
   claim if fails VotedTwice { member } { @votes_by(member) > 1 }
   claim if fails VotedAndAbstained { member } { @voters().has(member) and @abstainers.has(member) }
   claim if fails NotOnRoll { member } { @attendance().has(member) and not @admits(member) }
-  claim if succeeds { result.reports(self) }
+  claim if fails NoRoll(_) { majority?.base == :all_members and @roll is none }
+  claim if fails ShareNotAllowed { share } { majority?.share == share and not share.is_lawful() }
+  claim if succeeds {
+    result.reports(self) and @requires(majority, result.requirement)
+  }
+
   claim if succeeds {
     (result.outcome is :void(:below_floor)) == (@participants() < orders.floor)
   }
@@ -119,10 +169,14 @@ pub fn Division.tally(self, orders: StandingOrders, rule: CastingRule) -> Tally
     (result.outcome is :void(:no_quorum)) == (@voters().size < orders.quorum)
   }
 
-  claim if succeeds { result.follows_the_votes(rule) }
+  claim if succeeds and majority is none { result.follows_the_votes(rule) }
+  claim if succeeds and majority is some(special) {
+    result.follows_the_share(special.share, @head_count_of(special.base))
+  }
+
   claim if succeeds { not result.is_quorum_presumed }
 
-  decide(@count(), orders, rule, is_quorum_presumed: false)
+  decide(@count(), @requirement(majority), orders, rule, is_quorum_presumed: false)
 }
 
 // Tallies a division without counting its quorum, unless that has been challenged. The floor still
@@ -131,14 +185,21 @@ pub restricted fn Division.tally_presuming_quorum(
   self,
   orders: StandingOrders,
   rule: CastingRule,
-) -> Tally fails VotedTwice | VotedAndAbstained | NotOnRoll uses nothing {
+  majority: SpecialMajority? = none,
+) -> Tally fails VotedTwice | VotedAndAbstained | NotOnRoll | NoRoll | ShareNotAllowed
+    uses nothing {
   weakens "A question can be decided by fewer voters than the quorum, unless it's challenged."
 
-  claim fails == not @is_in_order()
+  claim fails == not (@is_in_order() and @can_apply(majority))
   claim if fails VotedTwice { member } { @votes_by(member) > 1 }
   claim if fails VotedAndAbstained { member } { @voters().has(member) and @abstainers.has(member) }
   claim if fails NotOnRoll { member } { @attendance().has(member) and not @admits(member) }
-  claim if succeeds { result.reports(self) }
+  claim if fails NoRoll(_) { majority?.base == :all_members and @roll is none }
+  claim if fails ShareNotAllowed { share } { majority?.share == share and not share.is_lawful() }
+  claim if succeeds {
+    result.reports(self) and @requires(majority, result.requirement)
+  }
+
   claim if succeeds {
     (result.outcome is :void(:below_floor)) == (@participants() < orders.floor)
   }
@@ -148,24 +209,40 @@ pub restricted fn Division.tally_presuming_quorum(
       == (@is_quorum_challenged and @voters().size < orders.quorum)
   }
 
-  claim if succeeds { result.follows_the_votes(rule) }
+  claim if succeeds and majority is none { result.follows_the_votes(rule) }
+  claim if succeeds and majority is some(special) {
+    result.follows_the_share(special.share, @head_count_of(special.base))
+  }
+
   claim if succeeds { result.is_quorum_presumed == not @is_quorum_challenged }
 
-  decide(@count(), orders, rule, is_quorum_presumed: not @is_quorum_challenged)
+  decide(
+    @count(),
+    @requirement(majority),
+    orders,
+    rule,
+    is_quorum_presumed: not @is_quorum_challenged,
+  )
 }
 
 type Count { ayes: Size, noes: Size, abstentions: Size, participants: Size }
 
 fn decide(
   count: Count,
+  requirement: Requirement?,
   orders: StandingOrders,
   rule: CastingRule,
   is_quorum_presumed: Bool,
 ) -> Tally {
   Count { ayes, noes, abstentions, participants } = count
   shortfall = count.shortfall(orders, is_quorum_presumed)
-  casting_vote = if shortfall is none and ayes == noes { side_cast(rule) } else { none }
-  winner: Side? = if ayes > noes { :aye } else if noes > ayes { :no } else { casting_vote }
+  is_tie = shortfall is none and requirement is none and ayes == noes
+  casting_vote = if is_tie { side_cast(rule) } else { none }
+  winner: Side? = match requirement {
+    some(special) => if ayes >= special.ayes_needed { :aye } else { :no }
+    none => if ayes > noes { :aye } else if noes > ayes { :no } else { casting_vote }
+  }
+
   outcome: Outcome = match (shortfall, winner) {
     (some(reason), _) => :void(reason)
     (none, some(:aye)) => :carried
@@ -173,7 +250,16 @@ fn decide(
     (none, none) => :tied
   }
 
-  Tally { outcome, ayes, noes, abstentions, participants, casting_vote, is_quorum_presumed }
+  Tally {
+    outcome,
+    ayes,
+    noes,
+    abstentions,
+    participants,
+    casting_vote,
+    is_quorum_presumed,
+    requirement,
+  }
 }
 
 fn side_cast(rule: CastingRule) -> Side? {
@@ -190,6 +276,42 @@ fn Count.shortfall(self, orders: StandingOrders, is_quorum_presumed: Bool) -> Sh
   if @participants < orders.floor { return :below_floor }
   if not is_quorum_presumed and @ayes + @noes < orders.quorum { return :no_quorum }
   none
+}
+
+fn Division.requirement(self, majority: SpecialMajority?) -> Requirement? {
+  special = try majority
+  if not special.share.is_allowed() { fail ShareNotAllowed { share: special.share } }
+
+  base_size = @size_of(special.base)
+  Requirement { majority: special, base_size, ayes_needed: special.share.ayes_needed(base_size) }
+}
+
+fn Share.is_allowed(self) -> Bool {
+  match self {
+    :at_least(numerator, denominator) =>
+      0 < numerator <= denominator <= max_denominator and 2 * numerator > denominator
+    :more_than(numerator, denominator) =>
+      0 < numerator < denominator <= max_denominator and 2 * numerator >= denominator
+  }
+}
+
+fn Share.ayes_needed(self, base_size: Size) -> Size {
+  require @is_allowed()
+
+  match self {
+    :at_least(numerator, denominator) =>
+      max(base_size.mul_div(numerator, denominator, :ceiling) else never, 1)
+    :more_than(numerator, denominator) =>
+      (base_size.mul_div(numerator, denominator, :floor) else never) + 1
+  }
+}
+
+fn Division.size_of(self, base: Base) -> Size {
+  match base {
+    :voting => @ayes.size + @noes.size
+    :present => count_once_each(@present())
+    :all_members => count_once_each(@roll else fail NoRoll {})
+  }
 }
 
 fn Division.count(self) -> Count fails VotedTwice | VotedAndAbstained | NotOnRoll {
@@ -274,6 +396,44 @@ pub spec fn Division.admits(self, member: Member) -> Bool {
   if @roll is some(roll) { roll.has(member) } else { true }
 }
 
+pub spec fn Division.can_apply(self, majority: SpecialMajority?) -> Bool {
+  special = majority else return true
+  special.share.is_lawful() and (special.base is not :all_members or @roll is not none)
+}
+
+pub spec fn Share.is_lawful(self) -> Bool {
+  match self {
+    :at_least(n, d) => 1 <= d <= 10_000 and d < 2 * n and n <= d
+    :more_than(n, d) => 1 <= d <= 10_000 and d <= 2 * n and n < d
+  }
+}
+
+// There's an aye, and the ayes meet the share, with nothing rounded.
+pub spec fn Share.is_met_by(self, ayes: Int, base_size: Int) -> Bool {
+  match self {
+    :at_least(n, d) => ayes >= 1 and ayes * d >= n * base_size
+    :more_than(n, d) => ayes >= 1 and ayes * d > n * base_size
+  }
+}
+
+pub spec fn Division.head_count_of(self, base: Base) -> Int {
+  match base {
+    :voting => @voters().size
+    :present => head_count(@attendance())
+    :all_members => if @roll is some(roll) { head_count(roll) } else { 0 }
+  }
+}
+
+// The requirement has the majority as given, the size of its base and the fewest ayes that meet it.
+pub spec fn Division.requires(self, majority: SpecialMajority?, requirement: Requirement?) -> Bool {
+  special = majority else return requirement is none
+  requirement is some(stated)
+    and stated.majority == special
+    and stated.base_size == @head_count_of(special.base)
+    and special.share.is_met_by(stated.ayes_needed, stated.base_size)
+    and not special.share.is_met_by(stated.ayes_needed - 1, stated.base_size)
+}
+
 pub spec fn Division.votes_by(self, member: Member) -> Int {
   @voters().count(voter => voter == member)
 }
@@ -305,6 +465,13 @@ pub spec fn Tally.follows_the_votes(self, rule: CastingRule) -> Bool {
       @outcome is :carried and @casting_vote == :aye
     else => @outcome is :lost and @casting_vote == :no
   }
+}
+
+pub spec fn Tally.follows_the_share(self, share: Share, base_size: Int) -> Bool {
+  if @casting_vote is not none { return false }
+  if @outcome is :void(_) { return true }
+
+  if share.is_met_by(@ayes, base_size) { @outcome is :carried } else { @outcome is :lost }
 }
 
 // What the minutes say before the outcome.

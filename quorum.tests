@@ -49,6 +49,7 @@ test "a quorate division goes to the side with more votes" {
     participants: 9,
     casting_vote: none,
     is_quorum_presumed: false,
+    requirement: none,
   }
 
   expect sized(2, 4, 2).tally(society, :no_casting_vote).outcome == :lost
@@ -78,6 +79,7 @@ test "a void division still reports its votes" {
     participants: 4,
     casting_vote: none,
     is_quorum_presumed: false,
+    requirement: none,
   }
 }
 
@@ -101,6 +103,7 @@ test "a casting vote for the question carries a tie, and isn't added to the ayes
     participants: 9,
     casting_vote: :aye,
     is_quorum_presumed: false,
+    requirement: none,
   }
 }
 
@@ -121,6 +124,7 @@ test "a casting vote against the question loses a tie, and isn't added to the no
     participants: 9,
     casting_vote: :no,
     is_quorum_presumed: false,
+    requirement: none,
   }
 }
 
@@ -143,6 +147,7 @@ test "a chair who has voted still has the casting vote" {
     participants: 6,
     casting_vote: :aye,
     is_quorum_presumed: false,
+    requirement: none,
   }
 }
 
@@ -365,3 +370,76 @@ test "an empty roll is still a roll" {
 }
 
 expect "{NotOnRoll { member: Member(1300) }}" == "number 1300 is not on the roll"
+
+fn of_voting(share: Share) -> SpecialMajority { SpecialMajority { share, base: :voting } }
+
+fn ayes_needed(share: Share, base_size: Size) -> Size { share.ayes_needed(base_size) }
+
+test ayes_needed {
+  :at_least(2, 3), 60               => 40
+  :at_least(2, 3), 61               => 41
+  :at_least(2, 3), 0                => 1
+  :at_least(1, 1), 30               => 30
+  :at_least(6667, 10_000), 3        => 3
+  :at_least(9999, 10_000), 1 << 56  => 72_050_388_278_524_144
+  :more_than(2, 3), 60              => 41
+  :more_than(2, 3), 61              => 41
+  :more_than(1, 2), 0               => 1
+  :more_than(9999, 10_000), 10_000  => 10_000
+  :more_than(5000, 10_000), 1 << 56 => 36_028_797_018_963_969
+}
+
+test "a special majority is never tied, and has no casting vote under any rule" {
+  tally = sitting(15, 15).tally(assembly, any_rule(), of_voting(:more_than(1, 2)))
+  expect tally.outcome == :lost and tally.casting_vote is none
+}
+
+test "a void tally still gives its base and the ayes needed" {
+  majority = of_voting(:at_least(75, 100))
+  division = Division { ..sitting(6, 2, numbered(9, 40)), is_quorum_challenged: true }
+  tally = division.tally_presuming_quorum(assembly, :chair_casts(:aye), majority)
+  expect tally.outcome == :void(:no_quorum)
+  expect tally.requirement == Requirement { majority, base_size: 8, ayes_needed: 6 }
+}
+
+test "a share that isn't allowed is refused, even if the question would be void" {
+  share: Share = each(
+    :at_least(1, 2),
+    :more_than(1, 3),
+    :more_than(1, 1),
+    :at_least(4, 3),
+    :at_least(2, 0),
+    :at_least(7000, 10_001),
+    :more_than(7000, 10_001),
+    :more_than(4999, 9999),
+    :at_least(0, 0),
+    :at_least(-2, -3),
+    :at_least(Int.max_value(), 3),
+    :more_than(Int.min_value(), 3),
+    :at_least(Int.max_value(), Int.max_value()),
+  )
+
+  division = sitting(each(30, 1), 0)
+  majority = of_voting(share)
+  expect division.tally(assembly, :chair_casts(:aye), majority) fails ShareNotAllowed {
+    share: share,
+  }
+
+  expect division.tally_presuming_quorum(
+    assembly,
+    :chair_casts(:aye),
+    majority,
+  ) fails ShareNotAllowed { share: share }
+}
+
+test "a majority of all members is refused without a roll, even if the question would be void" {
+  division = sitting(each(30, 1), 0)
+  majority = SpecialMajority { share: :more_than(1, 2), base: :all_members }
+  expect division.tally(assembly, :chair_casts(:aye), majority) fails NoRoll {}
+  expect division.tally_presuming_quorum(assembly, :chair_casts(:aye), majority) fails NoRoll {}
+}
+
+expect "{ShareNotAllowed { share: :at_least(1, 2) }}"
+  == "at least 1/2 is not an allowed share for a special majority"
+
+expect "{NoRoll {}}" == "a majority of all members needs a roll, and none was given"

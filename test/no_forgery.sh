@@ -36,6 +36,8 @@ for forgery in \
   'tally.participants = 9' \
   'tally.casting_vote = :aye' \
   'tally.is_quorum_presumed = true' \
+  'tally.requirement = none' \
+  'if edit tally.requirement is some(special) { special.ayes_needed = 1 }' \
   'tally = Tally { ..tally, outcome: :carried }'; do
   expect_refused private-field Tally <<END
 $(program "$forgery")
@@ -45,7 +47,7 @@ done
 # `decide` would presume a quorum past a ban, and on counts that no division recorded.
 expect_refused not-public quorum.decide <<END
 $(program 'count = quorum.Count { ayes: 9, noes: 0, abstentions: 0, participants: 9 }
-  tally = quorum.decide(count, orders, :status_quo, is_quorum_presumed: true)')
+  tally = quorum.decide(count, none, orders, :status_quo, is_quorum_presumed: true)')
 END
 
 # A ban names one function, so any other public one could be a way round it, and a format such as
