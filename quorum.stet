@@ -88,6 +88,21 @@ NoRoll is Shown {
 // What a special majority comes to in one division.
 pub data Requirement { majority: SpecialMajority, base_size: Size, ayes_needed: Size }
 
+// As in "ayes needed 40 (at least 2/3 of 60 voting)".
+Requirement is Shown {
+  fn text(self) -> Text {
+    claim result.bytes == @minuted()
+
+    base = match @majority.base {
+      :voting => "voting"
+      :present => "present"
+      :all_members => "on the roll"
+    }
+
+    "ayes needed {@ayes_needed} ({@majority.share} of {@base_size} {base})"
+  }
+}
+
 pub type Side = aye | no
 
 // How the chair settles a tie. There's never one under a special majority.
@@ -138,8 +153,14 @@ Tally is Shown {
     }
 
     casting = if @casting_vote is none { "" } else { " on the chair's casting vote" }
+    needed = if @requirement is some(special) and @outcome is not :void(_) {
+      "; {special}"
+    } else {
+      ""
+    }
+
     mark = if @is_quorum_presumed { " (quorum presumed)" } else { "" }
-    "Ayes {@ayes}, noes {@noes}{abstentions}: {verdict}{casting}{mark}"
+    "Ayes {@ayes}, noes {@noes}{abstentions}: {verdict}{casting}{needed}{mark}"
   }
 }
 
@@ -495,5 +516,25 @@ spec fn Tally.minuted(self) -> [u8] {
     (:void(:no_quorum), _) => "void, as there is no quorum"
   }
 
-  if @is_quorum_presumed { verdict.bytes + " (quorum presumed)".bytes } else { verdict.bytes }
+  decision = match (@outcome, @requirement) {
+    (:void(_), _) | (_, none) => verdict.bytes
+    (_, some(special)) => verdict.bytes + "; ".bytes + special.minuted()
+  }
+
+  if @is_quorum_presumed { decision + " (quorum presumed)".bytes } else { decision }
+}
+
+spec fn Requirement.minuted(self) -> [u8] {
+  share = match @majority.share {
+    :at_least(n, d) => "at least {n}/{d}".bytes
+    :more_than(n, d) => "more than {n}/{d}".bytes
+  }
+
+  base = match @majority.base {
+    :voting => " of {@base_size} voting)".bytes
+    :present => " of {@base_size} present)".bytes
+    :all_members => " of {@base_size} on the roll)".bytes
+  }
+
+  "ayes needed {@ayes_needed} (".bytes + share + base
 }

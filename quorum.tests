@@ -392,6 +392,7 @@ test ayes_needed {
 test "a special majority is never tied, and has no casting vote under any rule" {
   tally = sitting(15, 15).tally(assembly, any_rule(), of_voting(:more_than(1, 2)))
   expect tally.outcome == :lost and tally.casting_vote is none
+  expect "{tally}" == "Ayes 15, noes 15: lost; ayes needed 16 (more than 1/2 of 30 voting)"
 }
 
 test "a void tally still gives its base and the ayes needed" {
@@ -400,6 +401,7 @@ test "a void tally still gives its base and the ayes needed" {
   tally = division.tally_presuming_quorum(assembly, :chair_casts(:aye), majority)
   expect tally.outcome == :void(:no_quorum)
   expect tally.requirement == Requirement { majority, base_size: 8, ayes_needed: 6 }
+  expect "{tally}" == "Ayes 6, noes 2, abstentions 32: void, as there is no quorum"
 }
 
 test "a share that isn't allowed is refused, even if the question would be void" {
@@ -443,3 +445,52 @@ expect "{ShareNotAllowed { share: :at_least(1, 2) }}"
   == "at least 1/2 is not an allowed share for a special majority"
 
 expect "{NoRoll {}}" == "a majority of all members needs a roll, and none was given"
+
+fn special_line(ayes: Size, noes: Size, share: Share) -> Text {
+  "{sitting(ayes, noes).tally(assembly, :chair_casts(:aye), of_voting(share))}"
+}
+
+test special_line {
+  40, 20, :at_least(2, 3)  => "Ayes 40, noes 20: carried; ayes needed 40 (at least 2/3 of 60 voting)"
+  39, 21, :at_least(2, 3)  => "Ayes 39, noes 21: lost; ayes needed 40 (at least 2/3 of 60 voting)"
+  40, 20, :more_than(2, 3) => "Ayes 40, noes 20: lost; ayes needed 41 (more than 2/3 of 60 voting)"
+  30, 0, :at_least(1, 1)   => "Ayes 30, noes 0: carried; ayes needed 30 (at least 1/1 of 30 voting)"
+  19, 0, :at_least(2, 3)   => "Ayes 19, noes 0: void, as there is no quorum"
+}
+
+test "those present include the abstainers, the tellers and the chair, each once" {
+  division = sitting(40, 20, numbered(61, 65) + members([65, 91]))
+  majority = SpecialMajority { share: :at_least(2, 3), base: :present }
+  tally = division.tally(assembly, :chair_casts(:aye), majority)
+  expect tally.participants == 63
+  expect "{tally}"
+    == "Ayes 40, noes 20, abstentions 6: lost; ayes needed 46 (at least 2/3 of 68 present)"
+}
+
+fn all_members_line(ayes: Size, noes: Size) -> Text {
+  division = Division { ..sitting(ayes, noes), roll: numbered(1, 100) + [Member(7)] }
+  majority = SpecialMajority { share: :more_than(1, 2), base: :all_members }
+  "{division.tally(assembly, :chair_casts(:aye), majority)}"
+}
+
+test all_members_line {
+  50, 3 => "Ayes 50, noes 3: lost; ayes needed 51 (more than 1/2 of 100 on the roll)"
+  51, 0 => "Ayes 51, noes 0: carried; ayes needed 51 (more than 1/2 of 100 on the roll)"
+}
+
+test "a share is printed as given, and a presumed quorum is marked last" {
+  majority = of_voting(:at_least(75, 100))
+  expect "{sitting(6, 2).tally_presuming_quorum(assembly, :chair_casts(:aye), majority)}"
+    == "Ayes 6, noes 2: carried; ayes needed 6 (at least 75/100 of 8 voting) (quorum presumed)"
+}
+
+fn all_abstain_line(floor: Size) -> Text {
+  division = sitting(0, 0, numbered(1, 30))
+  orders = StandingOrders { ..assembly, floor }
+  "{division.tally_presuming_quorum(orders, :chair_casts(:aye), of_voting(:at_least(2, 3)))}"
+}
+
+test all_abstain_line {
+  10 => "Ayes 0, noes 0, abstentions 30: void, as voters, tellers and chair are below the floor (quorum presumed)"
+  3  => "Ayes 0, noes 0, abstentions 30: lost; ayes needed 1 (at least 2/3 of 0 voting) (quorum presumed)"
+}
