@@ -494,3 +494,71 @@ test all_abstain_line {
   10 => "Ayes 0, noes 0, abstentions 30: void, as voters, tellers and chair are below the floor (quorum presumed)"
   3  => "Ayes 0, noes 0, abstentions 30: lost; ayes needed 1 (at least 2/3 of 0 voting) (quorum presumed)"
 }
+
+type Part = Int where 1 <= it <= 6
+
+// The model goes through the members one at a time, and tries each number of ayes in turn.
+test "a special majority agrees with a count of the members, one at a time" (
+  roll: [Conduct; roll_size],
+  chair: Seat,
+  quorum: Threshold,
+  floor: Threshold,
+  rule: CastingRule,
+  parts: (Part, Part),
+) {
+  // The abstainers, the tellers and the roll list each of their members twice.
+  var division = Division { ayes: [], noes: [], tellers: [], chair: Member(chair) }
+  var present = 0
+  for seat, conduct in roll {
+    if conduct.vote == :aye { division.ayes.push(Member(seat)) }
+    if conduct.vote == :no { division.noes.push(Member(seat)) }
+    if conduct.abstains() { division.abstainers += members([seat, seat]) }
+    if conduct.tells { division.tellers += members([seat, seat]) }
+    if conduct.vote is not none or conduct.abstains() or conduct.tells or seat == chair {
+      present += 1
+    }
+  }
+
+  ayes = roll.count(conduct => conduct.vote == :aye)
+  voting = roll.count(conduct => conduct.vote is not none)
+  orders = StandingOrders { quorum, floor }
+  plain = Division { ..division, abstainers: [] }
+  division.roll = numbered(0, roll_size - 1) + numbered(0, roll_size - 1)
+
+  // These are always allowed, and include both "at least 1/1" and "more than 1/2".
+  larger = max(parts.0, parts.1)
+  whole = parts.0 + parts.1
+  for share in [Share.at_least(larger, whole - 1), Share.more_than(larger, whole)] {
+    for (base, base_size) in [
+      (Base.voting, voting),
+      (Base.present, present),
+      (Base.all_members, roll_size),
+    ] {
+      var ayes_needed = 1
+      while not model_meets(share, ayes_needed, base_size) { ayes_needed += 1 }
+
+      majority = SpecialMajority { share, base }
+      for (tally, simple) in [
+        (division.tally(orders, rule, majority), plain.tally(orders, rule)),
+        (
+          division.tally_presuming_quorum(orders, rule, majority),
+          plain.tally_presuming_quorum(orders, rule),
+        ),
+      ] {
+        expect tally.requirement == Requirement { majority, base_size, ayes_needed }
+        expect tally.casting_vote is none
+        expect tally.outcome == match simple.outcome {
+          :void(reason) => Outcome.void(reason)
+          else => if ayes >= ayes_needed { Outcome.carried } else { Outcome.lost }
+        }
+      }
+    }
+  }
+}
+
+fn model_meets(share: Share, ayes: Int, base_size: Int) -> Bool {
+  match share {
+    :at_least(numerator, denominator) => ayes * denominator >= numerator * base_size
+    :more_than(numerator, denominator) => ayes * denominator > numerator * base_size
+  }
+}
