@@ -1,6 +1,8 @@
 // The harm that a tally must never do, worded without regard to how it's worked out. This file is
 // only here for its proofs, and the package's users can't import it.
-import ./quorum { CastingRule, Division, Member, Outcome, StandingOrders, head_count }
+import ./quorum {
+  CastingRule, Division, Member, Outcome, SpecialMajority, StandingOrders, head_count,
+}
 
 must be proved
 
@@ -10,13 +12,16 @@ pub proof fn too_few_decide_nothing(
   division: Division,
   orders: StandingOrders,
   rule: CastingRule,
+  majority: SpecialMajority?,
 ) {
   require room.size < orders.floor
   require room.has(division.chair)
   require every member in division.ayes + division.noes + division.tellers { room.has(member) }
 
-  claim if division.tally(orders, rule) returns tally { tally.outcome is :void(_) }
-  claim if division.tally_presuming_quorum(orders, rule) returns tally { tally.outcome is :void(_) }
+  claim if division.tally(orders, rule, majority) returns tally { tally.outcome is :void(_) }
+  claim if division.tally_presuming_quorum(orders, rule, majority) returns tally {
+    tally.outcome is :void(_)
+  }
 
   head_count_fits(division.voters() + division.tellers + [division.chair], room)
 }
@@ -28,13 +33,14 @@ pub proof fn too_few_voters_decide_nothing(
   division: Division,
   orders: StandingOrders,
   rule: CastingRule,
+  majority: SpecialMajority?,
 ) {
   require voters.size < orders.quorum
   require every member in division.ayes + division.noes { voters.has(member) }
 
-  claim if division.tally(orders, rule) returns tally { tally.outcome is :void(_) }
+  claim if division.tally(orders, rule, majority) returns tally { tally.outcome is :void(_) }
   claim if division.is_quorum_challenged
-      and division.tally_presuming_quorum(orders, rule) returns tally {
+      and division.tally_presuming_quorum(orders, rule, majority) returns tally {
     tally.outcome is :void(_)
   }
 
@@ -48,6 +54,7 @@ pub proof fn enough_members_are_heard(
   division: Division,
   orders: StandingOrders,
   rule: CastingRule,
+  majority: SpecialMajority?,
 ) {
   require room.size >= orders.floor and room.all_distinct(member => member)
   require every member in room {
@@ -60,19 +67,22 @@ pub proof fn enough_members_are_heard(
   require (division.ayes + division.noes).all_distinct(member => member)
   require every member in division.ayes + division.noes { not division.abstainers.has(member) }
   require every member in division.attendance() { division.admits(member) }
+  require division.can_apply(majority)
 
   claim if division.ayes.size + division.noes.size >= orders.quorum {
-    division.tally(orders, rule) returns tally and tally.outcome is not :void(_)
+    division.tally(orders, rule, majority) returns tally and tally.outcome is not :void(_)
   }
 
   claim if not division.is_quorum_challenged {
-    division.tally_presuming_quorum(orders, rule) returns tally and tally.outcome is not :void(_)
+    division.tally_presuming_quorum(orders, rule, majority) returns tally
+      and tally.outcome is not :void(_)
   }
 
   head_count_covers(division.voters() + division.tellers + [division.chair], room)
 }
 
-// Neither the chair nor a presumed quorum can hand a question to the smaller side.
+// Under a simple majority, neither the chair nor a presumed quorum can hand a question to the
+// smaller side.
 pub proof fn the_minority_never_wins(
   division: Division,
   orders: StandingOrders,
@@ -91,9 +101,11 @@ pub proof fn presuming_overturns_nothing(
   division: Division,
   orders: StandingOrders,
   rule: CastingRule,
+  majority: SpecialMajority?,
 ) {
-  claim if division.tally(orders, rule) returns counted and counted.outcome is not :void(_) {
-    division.tally_presuming_quorum(orders, rule) returns presumed
+  claim if division.tally(orders, rule, majority) returns counted
+      and counted.outcome is not :void(_) {
+    division.tally_presuming_quorum(orders, rule, majority) returns presumed
       and presumed.outcome == counted.outcome
   }
 }
@@ -103,12 +115,103 @@ pub proof fn a_challenge_is_never_ignored(
   division: Division,
   orders: StandingOrders,
   rule: CastingRule,
+  majority: SpecialMajority?,
 ) {
   require division.is_quorum_challenged
 
-  claim if division.tally_presuming_quorum(orders, rule) returns challenged {
-    division.tally(orders, rule) returns counted and counted == challenged
+  claim if division.tally_presuming_quorum(orders, rule, majority) returns challenged {
+    division.tally(orders, rule, majority) returns counted and counted == challenged
   }
+}
+
+// No choice of share, base or roll carries a question that the ayes didn't win.
+pub proof fn a_special_majority_is_never_easier(
+  division: Division,
+  orders: StandingOrders,
+  rule: CastingRule,
+  majority: SpecialMajority,
+) {
+  require division.ayes.size <= division.noes.size
+
+  claim if division.tally(orders, rule, majority) returns tally { tally.outcome != :carried }
+  claim if division.tally_presuming_quorum(orders, rule, majority) returns tally {
+    tally.outcome != :carried
+  }
+
+  if division.is_in_order() {
+    head_count_covers(division.attendance(), division.voters())
+    if division.roll is some(roll) { head_count_covers(roll, division.voters()) }
+  }
+}
+
+// Whoever is recorded as abstaining, a void question stays void, and for the same reason.
+pub proof fn abstaining_rescues_nothing(
+  division: Division,
+  abstainers: List<Member>,
+  orders: StandingOrders,
+  rule: CastingRule,
+  majority: SpecialMajority?,
+) {
+  spec amended = Division { ..division, abstainers }
+
+  claim if division.tally(orders, rule, majority) returns first
+      and first.outcome is :void(_)
+      and amended.tally(orders, rule, majority) returns second {
+    second.outcome == first.outcome
+  }
+
+  claim if division.tally_presuming_quorum(orders, rule, majority) returns first
+      and first.outcome is :void(_)
+      and amended.tally_presuming_quorum(orders, rule, majority) returns second {
+    second.outcome == first.outcome
+  }
+}
+
+// However often the members are listed, a base is never larger than the number of them.
+pub proof fn repeats_swell_no_base(
+  members: [Member],
+  division: Division,
+  orders: StandingOrders,
+  rule: CastingRule,
+  majority: SpecialMajority,
+) {
+  require every member in division.attendance() { members.has(member) }
+  require if majority.base is :all_members and division.roll is some(roll) {
+    every member in roll { members.has(member) }
+  }
+
+  claim if division.tally(orders, rule, majority) returns tally {
+    tally.requirement is some(stated) and stated.base_size <= members.size
+  }
+
+  claim if division.tally_presuming_quorum(orders, rule, majority) returns tally {
+    tally.requirement is some(stated) and stated.base_size <= members.size
+  }
+
+  head_count_fits(division.voters(), members)
+  head_count_fits(division.attendance(), members)
+  if majority.base is :all_members and division.roll is some(roll) {
+    head_count_fits(roll, members)
+  }
+}
+
+// Whatever part a stranger to the roll takes, there's no tally to count them in.
+pub proof fn a_stranger_is_never_counted(
+  stranger: Member,
+  division: Division,
+  orders: StandingOrders,
+  rule: CastingRule,
+  majority: SpecialMajority?,
+) {
+  require division.roll is some(roll) and not roll.has(stranger)
+  require division.ayes.has(stranger)
+    or division.noes.has(stranger)
+    or division.abstainers.has(stranger)
+    or division.tellers.has(stranger)
+    or division.chair == stranger
+
+  claim division.tally(orders, rule, majority) fails
+  claim division.tally_presuming_quorum(orders, rule, majority) fails
 }
 
 proof fn head_count_fits(members: [Member], room: [Member]) {
