@@ -26,8 +26,5 @@ None.
 - A teller or the chair may vote, and counts toward the quorum only by voting.
 - A teller or the chair may abstain, and still counts toward the floor. A chair who abstained keeps the casting vote.
 - A quorum or a floor of 0 is accepted.
-- A share is "at least N/D", above a half and up to one, or "more than N/D", from a half and below one. D is from 1 to 10,000, and the share is printed as given.
-- A base is those voting, those present (voters, abstainers, tellers and chair) or all members on the roll. The ayes needed are the fewest that meet the share of it, unrounded, and never fewer than one.
-- An abstainer or a number on the roll that's listed twice counts once. An empty roll is still a roll.
-- A division is refused, even if it would be void, when a member both votes and abstains, when anyone in it isn't on the roll that's given, when the base is all members and there's no roll, or when the share isn't allowed. If several refusals apply, any one may be given.
+- A share is printed as given, and isn't reduced.
 - A million members tally in about a second.

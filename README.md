@@ -1,5 +1,5 @@
 # quorum
-A Stet package that tallies a division of an assembly or a society's meeting, and says whether the question was carried, lost, tied or void. It counts the quorum, unless you call a marked opt-out that presumes it. Either way, a question is void if its voters, tellers and chair fall below the floor.
+A Stet package that tallies a division of an assembly or a society's meeting, and says whether the question was carried, lost, tied or void, by a simple or a special majority. It counts the quorum, unless you call a marked opt-out that presumes it. Either way, a question is void if its voters, tellers and chair fall below the floor.
 
 Add it to your program, where DIR is this folder:
 
@@ -24,9 +24,62 @@ fn main() {
 
 A `Member` is a number on your roll. The `quorum` is the fewest ayes and noes together. The `floor` is the fewest participants: voters, tellers and chair, with each member counted once.
 
-A `Tally` has the `ayes`, the `noes`, the `participants`, any `casting_vote`, `is_quorum_presumed` and the `outcome`, which is `:carried`, `:lost`, `:tied`, `:void(:below_floor)` or `:void(:no_quorum)`. If a member is recorded twice in one lobby, or in both, the call fails with `VotedTwice { member }`.
+A division may list `abstainers`, who were present but count toward neither the quorum nor the floor. It may also give the `roll`, so that a mistyped number is refused. A member who is listed twice in either counts once, and an empty roll is still a roll.
+
+A `Tally` has the `ayes`, the `noes`, the `abstentions`, the `participants`, any `casting_vote`, `is_quorum_presumed` and the `outcome`, which is `:carried`, `:lost`, `:tied`, `:void(:below_floor)` or `:void(:no_quorum)`.
+
+## Special majorities
+In either mode, pass a `SpecialMajority` as the last argument.
+
+```stet
+import clerks/quorum { Division, Member, SpecialMajority, StandingOrders }
+
+fn main() {
+  orders = StandingOrders { quorum: 4, floor: 6 }
+  division = Division {
+    ayes: [Member(11), Member(12), Member(13)],
+    noes: [Member(14), Member(15)],
+    abstainers: [Member(16)],
+    tellers: [Member(17), Member(18)],
+    chair: Member(1),
+    roll: List.filled_by(20, at => Member(at + 1)),
+  }
+
+  two_thirds = SpecialMajority { share: :at_least(2, 3), base: :voting }
+  tally = division.tally(orders, :status_quo, two_thirds)
+  Console.print("{tally}")  // Ayes 3, noes 2, abstentions 1: lost; ayes needed 4 (at least 2/3 of 5 voting)
+}
+```
+
+| Share, with D from 1 to 10,000 | N/D has to be |
+|-|-|
+| `:at_least(N, D)` | Above a half, and no more than one |
+| `:more_than(N, D)` | A half or more, and below one |
+
+| Base | Who is in it, once each |
+|-|-|
+| `:voting` | The ayes and the noes |
+| `:present` | The voters, the abstainers, the tellers and the chair |
+| `:all_members` | Everyone on the roll |
+
+The ayes needed are the fewest that meet the share, unrounded, and never fewer than one. The floor and the quorum come first. A question that isn't void is carried if it has the ayes needed, and is otherwise lost, even with more ayes than noes. It's never tied, and gets no casting vote under any rule.
+
+The tally's `requirement` has the `majority`, the `base_size` and the `ayes_needed`, even if the question is void. Under a simple majority it's none.
+
+## Refusals
+A call fails in these cases, even if the question would be void. Each failure prints as a sentence. If several apply, you get one of them.
+
+| Failure | Why |
+|-|-|
+| `VotedTwice { member }` | The member is recorded twice in one lobby, or in both |
+| `VotedAndAbstained { member }` | The member both votes and abstains |
+| `NotOnRoll { member }` | A roll is given, and this voter, abstainer, teller or chair isn't on it |
+| `NoRoll {}` | The base is `:all_members`, and no roll is given |
+| `ShareNotAllowed { share }` | The share isn't one of those above |
 
 ## Ties
+Under a simple majority, the rule that you name settles a tie.
+
 | Rule | The chair's casting vote |
 |-|-|
 | `:chair_casts(:aye)`, `:chair_casts(:no)` | The side that the chair chose |
@@ -48,27 +101,38 @@ A strict assembly can ban the call in its project's package.stet. Any program or
 
 A block that names a path, such as `limits src/main.stet`, bans the call only there. So if your package.stet already has such blocks, add the `nobody` line to each, and give every other program and library a block too.
 
+## If you used this package before special majorities
+Your calls give the same answers and lines, and your ban needs no change. Two kinds of code have to change, and the compiler points out both:
+- **Code that takes `VotedTwice` to be the only failure.** That's a `fails VotedTwice` list, a `catch e` that reads `e.member`, or a `match e` with no other arm. Add the other four failures, or handle them. They can't happen until you give abstainers, a roll or a special majority.
+- **A pattern that lists every field of a `Division` or a `Tally`.** End it with `..`.
+
 ## What's proved
-These hold in both modes, for every division, standing orders and rule:
+These hold in both modes, for every division, standing orders, rule and majority:
 - The reported ayes and noes equal the votes recorded. A casting vote is never added to them.
-- No member number is counted twice in the ayes, the noes or the participants. A division is refused exactly when a member has two votes in it, and the failure names such a member. One who has several parts is one participant.
+- No member number is counted twice in the ayes, the noes, the abstentions, the participants or any base. One who has several parts is one participant.
+- A division is refused exactly when one of the refusals above applies. The failure is one that does, and any member or share that it names is at fault.
+- Given a roll, nobody outside it is ever counted.
 - A question is void whenever its participants are below the floor.
 - Otherwise it's void exactly when its voters are below the quorum and the quorum isn't presumed.
+- Abstaining never rescues a void question.
 - A quorum is presumed, and the tally's `is_quorum_presumed` is set, exactly when you ask for that and nobody has challenged it.
-- A question that isn't void goes to the side with more votes. Only a tie gets a casting vote, which is the one in the table above.
+- Under a simple majority, a question that isn't void goes to the side with more votes. Only a tie gets a casting vote, which is the one in the table above.
+- Under a special majority, a question is carried exactly when it isn't void, has an aye, and its ayes meet the share. Otherwise it's void or lost, and it never gets a casting vote. The tally gives the size of the base and the fewest ayes that would do.
+- A special majority never carries a question unless it has more ayes than noes.
 - Presuming a quorum never changes an outcome that wasn't void.
 - Once the quorum is challenged, both calls give the same tally.
-- A printed tally gives its ayes, its noes and its outcome, with the reason if it's void. It says "on the chair's casting vote" exactly when there was one, and "(quorum presumed)" exactly when it was.
+- A printed tally gives its ayes, its noes, any abstentions and its outcome, with the reason if it's void. It gives the ayes needed, the share and the base exactly when there's a special majority and the question isn't void. It says "on the chair's casting vote" exactly when there was one, and "(quorum presumed)" exactly when it was.
 - A tally always finishes, and doesn't panic, given enough memory.
 
-The proofs start from the division and the orders that you pass in. Nothing checks that a number is on your roll, that a challenge was recorded, or that the quorum and the floor are the ones in your standing orders. So the ban doesn't stop a program from passing a quorum of 0.
+The proofs start from the division and the orders that you pass in. Unless you give the roll, any number counts as a member. Nothing checks that a challenge was recorded, or that the quorum, the floor and the majority are the ones in your standing orders. So the ban doesn't stop a program from passing a quorum of 0.
 
 ## What's only tested
-The wording of a `VotedTwice` failure is only tested.
+The wording of the failures is only tested. So is speed: test/million.sh tallies a million members against each base, with a generous time limit.
 
 The ban and a tally's read-only fields aren't proved. The compiler enforces them when it builds your program, and the scripts in test/ add the package to a new program to check that:
-- The example above runs, and prints what its comment says.
+- The examples above run, and print what their comments say.
 - The ban above refuses `tally_presuming_quorum` and allows `tally`, as does `nobody may use other opt-outs`.
+- The ban above also refuses a presumed quorum under a special majority.
 - The ban above also reaches a second command, a helper module and a library, in src/ or outside it.
 - The program can't leave the quorum or the floor out of its orders.
 - The program can't make a `Tally` or alter one, and has no third way to tally a division.

@@ -1,7 +1,10 @@
 #!/bin/sh
-# README's example runs in another project, and prints what its comment says.
+# README's examples run in another project, and print what their comments say.
 . test/support/importer.sh
 
-expect_prints "$example_prints" <<END
+for heading in '# quorum' '## Special majorities'; do
+  read_example "$heading"
+  expect_prints "$example_prints" <<END
 $example
 END
+done

@@ -43,8 +43,14 @@ expect_refused() {
   expect_build_error "$1" "$2" src/main.stet
 }
 
-example=$(readme '/^```stet$/,/^```$/{/^```/!p;}')
-example_prints=$(readme 's|^  Console.print(.*)  // ||p')
+# Sets `example` to the program under README's heading $1, and `example_prints` to its comment.
+read_example() {
+  section="/^$1\$/,/^## /"
+  example=$(readme "$section"'{/^```stet$/,/^```$/{/^```/!p;};}')
+  example_prints=$(readme "$section"'s|^  Console.print(.*)  // ||p')
+}
+
+read_example '# quorum'
 readme_ban=$(readme '/^    limits/,/^$/s/^    //p')
 name=$(readme 's|^    stet add DIR ||p')
 
