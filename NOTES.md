@@ -1,30 +1,39 @@
 # Notes
 
 ## Open questions
-None.
+The ticket for proxies says that each one whose holder voted adds a vote, and adds one to those present. In the first three cases below that would break rule 2 or rule 13, so the rule is kept.
+
+1. **What if a proxy would give its giver a second vote, or its giver abstained?** The giver may have voted in person too, or have two proxies whose holders voted, or the same one listed twice. The division is refused, with `VotedTwice` or `VotedAndAbstained`, as when the clerk puts the giver's number in a lobby. The alternative is that taking part in person revokes a proxy, and that one of several proxies prevails, but the record doesn't say which.
+2. **What if the giver of a proxy vote isn't on the roll?** The division is refused, with `NotOnRoll`. The alternative is to leave that vote out, which would hide a mistyped number.
+3. **May a teller or the chair vote by proxy?** It's accepted, and the vote counts. That member is already among those present, so the vote adds nothing to that base. The alternative is to refuse it.
+4. **Should a proxy be checked if its holder didn't vote in person?** It adds nothing to any count, so it's never a reason to refuse a division, even if its giver or its holder isn't on the roll. So a mistyped holder's number loses a vote without a word. The alternative is to check every proxy against the roll.
 
 ## Rules that must always hold
-1. The ayes and noes that are reported are the votes that were recorded.
-2. No member is counted twice in the votes, in the abstentions, toward the floor or in any base. This concerns the counts, so a chair who voted keeps the casting vote.
-3. Unless the quorum is presumed, a question is decided only if its voters reach the quorum.
-4. In any mode, a question whose voters, tellers and chair fall below the floor is void.
+1. The ayes and noes that are reported are the votes that were recorded, in person or by proxy. A proxy is a vote in the lobby where its holder voted in person, and otherwise adds nothing to any count.
+2. No member is counted twice in the votes, in the abstentions, toward the floor or in any base, whether in person or by proxy. This concerns the counts, so a chair who voted keeps the casting vote.
+3. Unless the quorum is presumed, a question is decided only if its voters in person reach the quorum.
+4. In any mode, a question whose voters in person, tellers and chair fall below the floor is void.
 5. Under a simple majority, a question that isn't void goes to the side with more votes. The chair's casting vote settles only a tie, by the rule that the caller names.
 6. A quorum is never presumed unless the caller asks for it and nobody has challenged it, and the result says when it was.
 7. Under any majority, a program can presume a quorum only through `tally_presuming_quorum`, which is a marked opt-out. README's ban, which assemblies have copied, covers every program and library in a project, and they can all still call `tally`.
 8. Standing orders have no default quorum or floor.
 9. Another program gets a `Tally` only by tallying a division, and can't alter it.
-10. A printed tally gives its votes and its outcome, and says whenever there were abstentions, there was a casting vote or the quorum was presumed. If a special majority decided it, it gives the ayes needed, the share and the base.
+10. A printed tally gives its votes and its outcome, and says whenever a side had proxy votes, there were abstentions, there was a casting vote or the quorum was presumed. If a special majority decided it, it gives the ayes needed, the share and the base.
 11. Under a special majority, a question is carried exactly when it isn't void, and has an aye, and its ayes meet the share. If it's neither carried nor void, it's lost, and there's never a casting vote.
 12. Abstaining never rescues a void question.
-13. Given a roll, nobody outside it is ever counted.
+13. Given a roll, nobody outside it is ever counted, in person or by proxy.
+14. Proxies never rescue a void question. They count toward neither the quorum nor the floor, and add no participants.
+15. A division with no proxies gets the answer and the line that it got before there were proxies.
 
 ## Other rules
 - A division that's below both the floor and the quorum is reported as below the floor.
-- A void tally still reports its ayes, noes, abstentions and participants, and under a special majority, the size of the base and the ayes needed. Its printed line leaves out those last two.
+- A void tally still reports its ayes and noes, how many of each were by proxy, its abstentions and its participants, and under a special majority, the size of the base and the ayes needed. Its printed line leaves out those last two.
 - A tally is marked as presumed whenever its quorum wasn't counted, even if enough members voted or the question is void. The mark comes last in the printed line.
 - A division needs a chair, but may have any number of tellers, including none. The chair may be a teller, and a teller who is listed twice counts once.
-- A teller or the chair may vote, and counts toward the quorum only by voting.
-- A teller or the chair may abstain, and still counts toward the floor. A chair who abstained keeps the casting vote.
+- A teller or the chair may vote, and counts toward the quorum only by voting in person.
+- A teller or the chair may abstain, and still counts toward the floor. A chair who abstained, or who voted by proxy, keeps the casting vote.
+- A member may hold any number of proxies. A casting vote carries none of them.
+- The bases of those voting and those present include the givers of proxy votes. The base of all members is just the roll.
 - A quorum or a floor of 0 is accepted.
 - A share is printed as given, and isn't reduced.
 - A million members tally in about a second.
