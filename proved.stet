@@ -88,9 +88,11 @@ pub proof fn the_minority_never_wins(
   orders: StandingOrders,
   rule: CastingRule,
 ) {
-  spec loser = if division.ayes.size < division.noes.size { Outcome.carried } else { Outcome.lost }
+  spec ayes = division.votes_in(division.ayes)
+  spec noes = division.votes_in(division.noes)
+  spec loser = if ayes < noes { Outcome.carried } else { Outcome.lost }
 
-  require division.ayes.size != division.noes.size
+  require ayes != noes
 
   claim if division.tally(orders, rule) returns tally { tally.outcome != loser }
   claim if division.tally_presuming_quorum(orders, rule) returns tally { tally.outcome != loser }
@@ -131,7 +133,7 @@ pub proof fn a_special_majority_is_never_easier(
   rule: CastingRule,
   majority: SpecialMajority,
 ) {
-  require division.ayes.size <= division.noes.size
+  require division.votes_in(division.ayes) <= division.votes_in(division.noes)
 
   claim if division.tally(orders, rule, majority) returns tally { tally.outcome != :carried }
   claim if division.tally_presuming_quorum(orders, rule, majority) returns tally {

@@ -10,6 +10,10 @@ must terminate
 // as two members.
 pub type Member = distinct Int
 
+// The giver has appointed the holder to vote for them. It's a vote in the lobby where the holder
+// voted in person. If there's no such lobby it counts for nothing, so it can't be passed on.
+pub data Proxy { giver: Member, holder: Member }
+
 // The clerk's record of one division. A teller or the chair may also vote or abstain.
 pub data Division {
   ayes: List<Member>,
@@ -19,6 +23,7 @@ pub data Division {
   is_quorum_challenged: Bool = false,  // A quorum that's challenged is counted in either mode.
   abstainers: List<Member> = [],       // They count toward neither the quorum nor the floor.
   roll: List<Member>? = none,          // All the members. Without it, any number counts as one.
+  proxies: List<Proxy> = [],           // Their givers aren't listed in the ayes or the noes.
 }
 
 // The record has this member twice in one lobby, or in both. Only the clerk can say which entry is
@@ -46,7 +51,8 @@ NotOnRoll is Shown {
 }
 
 // The quorum is the fewest voters who can decide a question. The floor is the fewest participants,
-// who are the voters, the tellers and the chair together. Either may be the larger.
+// who are the voters, the tellers and the chair together. Either may be the larger. Only those who
+// vote in person count as voters.
 pub data StandingOrders { quorum: Size, floor: Size }
 
 // What a question needs in place of more ayes than noes.
@@ -125,6 +131,8 @@ pub type Tally {
   pub readonly outcome: Outcome,
   pub readonly ayes: Size,
   pub readonly noes: Size,
+  pub readonly ayes_by_proxy: Size,  // These are included in the ayes.
+  pub readonly noes_by_proxy: Size,  // These are included in the noes.
   pub readonly abstentions: Size,
   pub readonly participants: Size,
   pub readonly casting_vote: Side?,        // This is never included in the ayes or the noes.
@@ -164,7 +172,7 @@ Tally is Shown {
   }
 }
 
-// Tallies a division, and counts its quorum from the members who voted.
+// Tallies a division, and counts its quorum from the members who voted in person.
 pub fn Division.tally(
   self,
   orders: StandingOrders,
@@ -246,7 +254,15 @@ pub restricted fn Division.tally_presuming_quorum(
   )
 }
 
-type Count { ayes: Size, noes: Size, abstentions: Size, participants: Size }
+// The ayes and the noes include those by proxy.
+type Count {
+  ayes: Size,
+  noes: Size,
+  ayes_by_proxy: Size,
+  noes_by_proxy: Size,
+  abstentions: Size,
+  participants: Size,
+}
 
 fn decide(
   count: Count,
@@ -255,7 +271,7 @@ fn decide(
   rule: CastingRule,
   is_quorum_presumed: Bool,
 ) -> Tally {
-  Count { ayes, noes, abstentions, participants } = count
+  Count { ayes, noes, ayes_by_proxy, noes_by_proxy, abstentions, participants } = count
   shortfall = count.shortfall(orders, is_quorum_presumed)
   is_tie = shortfall is none and requirement is none and ayes == noes
   casting_vote = if is_tie { side_cast(rule) } else { none }
@@ -275,6 +291,8 @@ fn decide(
     outcome,
     ayes,
     noes,
+    ayes_by_proxy,
+    noes_by_proxy,
     abstentions,
     participants,
     casting_vote,
@@ -295,7 +313,9 @@ fn side_cast(rule: CastingRule) -> Side? {
 
 fn Count.shortfall(self, orders: StandingOrders, is_quorum_presumed: Bool) -> Shortfall? {
   if @participants < orders.floor { return :below_floor }
-  if not is_quorum_presumed and @ayes + @noes < orders.quorum { return :no_quorum }
+
+  voters = @ayes - @ayes_by_proxy + @noes - @noes_by_proxy
+  if not is_quorum_presumed and voters < orders.quorum { return :no_quorum }
   none
 }
 
@@ -340,10 +360,17 @@ fn Division.count(self) -> Count fails VotedTwice | VotedAndAbstained | NotOnRol
   claim if fails VotedTwice { member } { @votes_by(member) > 1 }
   claim if fails VotedAndAbstained { member } { @voters().has(member) and @abstainers.has(member) }
   claim if fails NotOnRoll { member } { @attendance().has(member) and not @admits(member) }
-  claim if succeeds { result.ayes == @ayes.size and result.noes == @noes.size }
+  claim if succeeds {
+    result.ayes == @votes_in(@ayes) and result.noes == @votes_in(@noes)
+  }
+
+  claim if succeeds { result.ayes_by_proxy == @represented_in(@ayes).size }
+  claim if succeeds { result.noes_by_proxy == @represented_in(@noes).size }
   claim if succeeds { result.abstentions == head_count(@abstainers) }
   claim if succeeds { result.participants == @participants() }
 
+  aye_givers = @givers_to(@ayes)
+  no_givers = @givers_to(@noes)
   voters = @ayes + @noes
   if first_repeated(voters) is some(member) { fail VotedTwice { member } }
   if first_among(voters, @abstainers) is some(member) { fail VotedAndAbstained { member } }
@@ -351,9 +378,24 @@ fn Division.count(self) -> Count fails VotedTwice | VotedAndAbstained | NotOnRol
     fail NotOnRoll { member }
   }
 
-  abstentions = count_once_each(@abstainers)
-  participants = count_once_each(voters + @tellers + [@chair])
-  Count { ayes: @ayes.size, noes: @noes.size, abstentions, participants }
+  Count {
+    ayes: @ayes.size + aye_givers.size,
+    noes: @noes.size + no_givers.size,
+    ayes_by_proxy: aye_givers.size,
+    noes_by_proxy: no_givers.size,
+    abstentions: count_once_each(@abstainers),
+    participants: count_once_each(voters + @tellers + [@chair]),
+  }
+}
+
+// The giver of each proxy that's held by a member in this lobby.
+fn Division.givers_to(self, lobby: [Member]) -> List<Member> {
+  claim result == @represented_in(lobby)
+
+  if @proxies.is_empty() { return [] }  // This saves making a set of the whole lobby.
+
+  listed = Set.of(lobby)
+  @proxies.filter(proxy => listed.has(proxy.holder)).map(proxy => proxy.giver)
 }
 
 // A member who has several parts is listed for each.
@@ -400,7 +442,17 @@ fn count_once_each(members: [Member]) -> Size {
 
 // The claims above are written in terms of these definitions.
 
+// Those who voted in person.
 pub spec fn Division.voters(self) -> [Member] { @ayes + @noes }
+
+// Those who voted by proxy in a lobby, once for each such vote.
+pub spec fn Division.represented_in(self, lobby: [Member]) -> [Member] {
+  @proxies.filter(proxy => lobby.has(proxy.holder)).map(proxy => proxy.giver)
+}
+
+pub spec fn Division.votes_in(self, lobby: [Member]) -> Int {
+  lobby.size + @represented_in(lobby).size
+}
 
 pub spec fn Division.has_distinct_voters(self) -> Bool { @voters().all_distinct(member => member) }
 
@@ -469,8 +521,10 @@ pub spec fn head_count(members: [Member]) -> Int {
 }
 
 pub spec fn Tally.reports(self, division: Division) -> Bool {
-  @ayes == division.ayes.size
-    and @noes == division.noes.size
+  @ayes == division.votes_in(division.ayes)
+    and @noes == division.votes_in(division.noes)
+    and @ayes_by_proxy == division.represented_in(division.ayes).size
+    and @noes_by_proxy == division.represented_in(division.noes).size
     and @abstentions == head_count(division.abstainers)
     and @participants == division.participants()
 }

@@ -11,14 +11,35 @@ fn recorded(ayes: [Int], noes: [Int], tellers: [Int] = []) -> Division {
 }
 
 test "the voters, the tellers and the chair are all participants" {
-  expect recorded([1, 2, 3], [4], [5, 6]).count()
-    == Count { ayes: 3, noes: 1, abstentions: 0, participants: 7 }
-  expect recorded([], []).count() == Count { ayes: 0, noes: 0, abstentions: 0, participants: 1 }
+  expect recorded([1, 2, 3], [4], [5, 6]).count() == Count {
+    ayes: 3,
+    noes: 1,
+    ayes_by_proxy: 0,
+    noes_by_proxy: 0,
+    abstentions: 0,
+    participants: 7,
+  }
+
+  expect recorded([], []).count() == Count {
+    ayes: 0,
+    noes: 0,
+    ayes_by_proxy: 0,
+    noes_by_proxy: 0,
+    abstentions: 0,
+    participants: 1,
+  }
 }
 
 test "a member who has several parts in a division is one participant" {
   division = recorded([1, 100], [2], [1, 2, 3, 3, 100])
-  expect division.count() == Count { ayes: 2, noes: 1, abstentions: 0, participants: 4 }
+  expect division.count() == Count {
+    ayes: 2,
+    noes: 1,
+    ayes_by_proxy: 0,
+    noes_by_proxy: 0,
+    abstentions: 0,
+    participants: 4,
+  }
 }
 
 test "a member who is recorded as voting twice is named" {
@@ -45,6 +66,8 @@ test "a quorate division goes to the side with more votes" {
     outcome: :carried,
     ayes: 4,
     noes: 2,
+    ayes_by_proxy: 0,
+    noes_by_proxy: 0,
     abstentions: 0,
     participants: 9,
     casting_vote: none,
@@ -75,6 +98,8 @@ test "a void division still reports its votes" {
     outcome: :void(:below_floor),
     ayes: 2,
     noes: 1,
+    ayes_by_proxy: 0,
+    noes_by_proxy: 0,
     abstentions: 0,
     participants: 4,
     casting_vote: none,
@@ -99,6 +124,8 @@ test "a casting vote for the question carries a tie, and isn't added to the ayes
     outcome: :carried,
     ayes: 3,
     noes: 3,
+    ayes_by_proxy: 0,
+    noes_by_proxy: 0,
     abstentions: 0,
     participants: 9,
     casting_vote: :aye,
@@ -120,6 +147,8 @@ test "a casting vote against the question loses a tie, and isn't added to the no
     outcome: :lost,
     ayes: 3,
     noes: 3,
+    ayes_by_proxy: 0,
+    noes_by_proxy: 0,
     abstentions: 0,
     participants: 9,
     casting_vote: :no,
@@ -143,6 +172,8 @@ test "a chair who has voted still has the casting vote" {
     outcome: :carried,
     ayes: 3,
     noes: 3,
+    ayes_by_proxy: 0,
+    noes_by_proxy: 0,
     abstentions: 0,
     participants: 6,
     casting_vote: :aye,
@@ -561,4 +592,71 @@ fn model_meets(share: Share, ayes: Int, base_size: Int) -> Bool {
     :at_least(numerator, denominator) => ayes * denominator >= numerator * base_size
     :more_than(numerator, denominator) => ayes * denominator > numerator * base_size
   }
+}
+
+fn held_by(holder: Int, givers: [Member]) -> List<Proxy> {
+  givers.map(giver => Proxy { giver, holder: Member(holder) })
+}
+
+fn proxy(giver: Int, holder: Int) -> Proxy {
+  Proxy { giver: Member(giver), holder: Member(holder) }
+}
+
+test "proxy votes are among the ayes, decide the question and add no participants" {
+  division = Division { ..sitting(10, 12), proxies: held_by(1, numbered(31, 33)) }
+  expect division.tally(assembly, :chair_casts(:aye)) == Tally {
+    outcome: :carried,
+    ayes: 13,
+    noes: 12,
+    ayes_by_proxy: 3,
+    noes_by_proxy: 0,
+    abstentions: 0,
+    participants: 25,
+    casting_vote: none,
+    is_quorum_presumed: false,
+    requirement: none,
+  }
+}
+
+test "proxy votes can make a tie, which the chair settles" {
+  division = Division { ..sitting(10, 12), proxies: held_by(1, numbered(31, 33)) + [proxy(34, 11)] }
+  tally = division.tally(assembly, :chair_casts(:aye))
+  expect (tally.ayes, tally.ayes_by_proxy, tally.noes, tally.noes_by_proxy) == (13, 3, 13, 1)
+  expect tally.outcome == :carried and tally.casting_vote == :aye
+}
+
+// The holders are an abstainer, an absent member, a teller, an aye and a member who voted by proxy.
+fn mostly_unused_proxies() -> Division {
+  Division {
+    ..sitting(10, 12, [Member(23)]),
+    proxies: [proxy(31, 23), proxy(32, 50), proxy(33, 91), proxy(34, 1), proxy(35, 34)],
+  }
+}
+
+test "a proxy counts only if its holder voted in person, so it can't be passed on" {
+  tally = mostly_unused_proxies().tally(assembly, :chair_casts(:aye))
+  expect (tally.ayes, tally.ayes_by_proxy, tally.noes, tally.noes_by_proxy) == (11, 1, 12, 0)
+  expect (tally.abstentions, tally.participants) == (1, 25)
+  expect tally.outcome == :lost
+}
+
+test "a casting vote carries none of the chair's proxies" {
+  division = Division { ..sitting(10, 10), proxies: held_by(100, numbered(31, 33)) }
+  expect division.tally(assembly, :chair_casts(:aye))
+    == sitting(10, 10).tally(assembly, :chair_casts(:aye))
+}
+
+test "proxy votes on either side don't make up a quorum, and a void tally still gives them" {
+  proxies = held_by(1, numbered(31, 60)) + held_by(13, numbered(61, 80))
+  division = Division { ..sitting(12, 7), proxies, is_quorum_challenged: true }
+  tally = division.tally(assembly, :chair_casts(:aye))
+  expect tally.outcome == :void(:no_quorum)
+  expect (tally.ayes, tally.ayes_by_proxy, tally.noes, tally.noes_by_proxy) == (42, 30, 27, 20)
+  expect division.tally_presuming_quorum(assembly, :chair_casts(:aye)) == tally
+}
+
+test "three voters who hold thirty proxies don't reach the floor" {
+  division = Division { ..sitting(3, 0), proxies: held_by(1, numbered(31, 60)) }
+  tally = division.tally_presuming_quorum(assembly, :chair_casts(:aye))
+  expect tally.outcome == :void(:below_floor) and tally.participants == 6
 }

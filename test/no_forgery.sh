@@ -32,6 +32,8 @@ for forgery in \
   'tally.outcome = :carried' \
   'tally.ayes = 9' \
   'tally.noes = 9' \
+  'tally.ayes_by_proxy = 9' \
+  'tally.noes_by_proxy = 9' \
   'tally.abstentions = 9' \
   'tally.participants = 9' \
   'tally.casting_vote = :aye' \
@@ -46,7 +48,9 @@ done
 
 # `decide` would presume a quorum past a ban, and on counts that no division recorded.
 expect_refused not-public quorum.decide <<END
-$(program 'count = quorum.Count { ayes: 9, noes: 0, abstentions: 0, participants: 9 }
+$(program 'count = quorum.Count {
+    ayes: 9, noes: 0, ayes_by_proxy: 0, noes_by_proxy: 0, abstentions: 0, participants: 9,
+  }
   tally = quorum.decide(count, none, orders, :status_quo, is_quorum_presumed: true)')
 END
 
