@@ -64,8 +64,8 @@ pub proof fn enough_members_are_heard(
       or division.chair == member
   }
 
-  require (division.ayes + division.noes).all_distinct(member => member)
-  require every member in division.ayes + division.noes { not division.abstainers.has(member) }
+  require division.votes().all_distinct(member => member)
+  require every member in division.votes() { not division.abstainers.has(member) }
   require every member in division.attendance() { division.admits(member) }
   require division.can_apply(majority)
 
@@ -141,8 +141,8 @@ pub proof fn a_special_majority_is_never_easier(
   }
 
   if division.is_in_order() {
-    head_count_covers(division.attendance(), division.voters())
-    if division.roll is some(roll) { head_count_covers(roll, division.voters()) }
+    head_count_covers(division.attendance(), division.votes())
+    if division.roll is some(roll) { head_count_covers(roll, division.votes()) }
   }
 }
 
@@ -190,7 +190,7 @@ pub proof fn repeats_swell_no_base(
     tally.requirement is some(stated) and stated.base_size <= members.size
   }
 
-  head_count_fits(division.voters(), members)
+  head_count_fits(division.votes(), members)
   head_count_fits(division.attendance(), members)
   if majority.base is :all_members and division.roll is some(roll) {
     head_count_fits(roll, members)

@@ -26,15 +26,15 @@ pub data Division {
   proxies: List<Proxy> = [],           // Their givers aren't listed in the ayes or the noes.
 }
 
-// The record has this member twice in one lobby, or in both. Only the clerk can say which entry is
-// the mistake, so it isn't tallied.
+// The record has this member twice in one lobby, or in both, in person or by proxy. Only the clerk
+// can say which entry is the mistake, so it isn't tallied.
 pub data VotedTwice { member: Member }
 
 VotedTwice is Shown {
   fn text(self) -> Text { "member {Int(@member)} is recorded as voting more than once" }
 }
 
-// The record has this member in a lobby and among the abstainers.
+// The record has this member in a lobby, in person or by proxy, and among the abstainers.
 pub data VotedAndAbstained { member: Member }
 
 VotedAndAbstained is Shown {
@@ -43,7 +43,8 @@ VotedAndAbstained is Shown {
   }
 }
 
-// A voter, an abstainer, a teller or the chair has this number, and the roll doesn't.
+// A voter in person or by proxy, an abstainer, a teller or the chair has this number, and the roll
+// doesn't.
 pub data NotOnRoll { member: Member }
 
 NotOnRoll is Shown {
@@ -71,8 +72,8 @@ Share is Shown {
 }
 
 pub type Base =
-  | voting       // The ayes and the noes.
-  | present      // The voters, the abstainers, the tellers and the chair.
+  | voting       // The ayes and the noes, in person or by proxy.
+  | present      // Those, the abstainers, the tellers and the chair.
   | all_members  // Everyone on the roll.
 
 const max_denominator = 10_000
@@ -182,7 +183,7 @@ pub fn Division.tally(
     uses nothing {
   claim fails == not (@is_in_order() and @can_apply(majority))
   claim if fails VotedTwice { member } { @votes_by(member) > 1 }
-  claim if fails VotedAndAbstained { member } { @voters().has(member) and @abstainers.has(member) }
+  claim if fails VotedAndAbstained { member } { @votes().has(member) and @abstainers.has(member) }
   claim if fails NotOnRoll { member } { @attendance().has(member) and not @admits(member) }
   claim if fails NoRoll(_) { majority?.base == :all_members and @roll is none }
   claim if fails ShareNotAllowed { share } { majority?.share == share and not share.is_lawful() }
@@ -221,7 +222,7 @@ pub restricted fn Division.tally_presuming_quorum(
 
   claim fails == not (@is_in_order() and @can_apply(majority))
   claim if fails VotedTwice { member } { @votes_by(member) > 1 }
-  claim if fails VotedAndAbstained { member } { @voters().has(member) and @abstainers.has(member) }
+  claim if fails VotedAndAbstained { member } { @votes().has(member) and @abstainers.has(member) }
   claim if fails NotOnRoll { member } { @attendance().has(member) and not @admits(member) }
   claim if fails NoRoll(_) { majority?.base == :all_members and @roll is none }
   claim if fails ShareNotAllowed { share } { majority?.share == share and not share.is_lawful() }
@@ -349,7 +350,7 @@ fn Share.ayes_needed(self, base_size: Size) -> Size {
 
 fn Division.size_of(self, base: Base) -> Size {
   match base {
-    :voting => @ayes.size + @noes.size
+    :voting => @ayes.size + @noes.size + @givers_to(@ayes).size + @givers_to(@noes).size
     :present => count_once_each(@present())
     :all_members => count_once_each(@roll else fail NoRoll {})
   }
@@ -358,7 +359,7 @@ fn Division.size_of(self, base: Base) -> Size {
 fn Division.count(self) -> Count fails VotedTwice | VotedAndAbstained | NotOnRoll {
   claim fails == not @is_in_order()
   claim if fails VotedTwice { member } { @votes_by(member) > 1 }
-  claim if fails VotedAndAbstained { member } { @voters().has(member) and @abstainers.has(member) }
+  claim if fails VotedAndAbstained { member } { @votes().has(member) and @abstainers.has(member) }
   claim if fails NotOnRoll { member } { @attendance().has(member) and not @admits(member) }
   claim if succeeds {
     result.ayes == @votes_in(@ayes) and result.noes == @votes_in(@noes)
@@ -371,13 +372,15 @@ fn Division.count(self) -> Count fails VotedTwice | VotedAndAbstained | NotOnRol
 
   aye_givers = @givers_to(@ayes)
   no_givers = @givers_to(@noes)
-  voters = @ayes + @noes
+  var voters = @ayes + @noes + aye_givers + no_givers
   if first_repeated(voters) is some(member) { fail VotedTwice { member } }
   if first_among(voters, @abstainers) is some(member) { fail VotedAndAbstained { member } }
   if @roll is some(roll) and first_outside(@present(), roll) is some(member) {
     fail NotOnRoll { member }
   }
 
+  // Only those who voted in person are participants. Reusing the list saves copying the lobbies.
+  voters.truncate(@ayes.size + @noes.size)
   Count {
     ayes: @ayes.size + aye_givers.size,
     noes: @noes.size + no_givers.size,
@@ -399,7 +402,9 @@ fn Division.givers_to(self, lobby: [Member]) -> List<Member> {
 }
 
 // A member who has several parts is listed for each.
-fn Division.present(self) -> List<Member> { @ayes + @noes + @abstainers + @tellers + [@chair] }
+fn Division.present(self) -> List<Member> {
+  @ayes + @noes + @givers_to(@ayes) + @givers_to(@noes) + @abstainers + @tellers + [@chair]
+}
 
 fn first_among(members: [Member], others: [Member]) -> Member? {
   listed = Set.of(others)
@@ -454,16 +459,21 @@ pub spec fn Division.votes_in(self, lobby: [Member]) -> Int {
   lobby.size + @represented_in(lobby).size
 }
 
-pub spec fn Division.has_distinct_voters(self) -> Bool { @voters().all_distinct(member => member) }
+// Whose vote each one is, in person or by proxy.
+pub spec fn Division.votes(self) -> [Member] {
+  @voters() + @represented_in(@ayes) + @represented_in(@noes)
+}
+
+pub spec fn Division.has_distinct_voters(self) -> Bool { @votes().all_distinct(member => member) }
 
 // Nothing in the record calls for a refusal.
 pub spec fn Division.is_in_order(self) -> Bool {
   @has_distinct_voters()
-    and (every member in @voters() { not @abstainers.has(member) })
+    and (every member in @votes() { not @abstainers.has(member) })
     and (every member in @attendance() { @admits(member) })
 }
 
-pub spec fn Division.attendance(self) -> [Member] { @voters() + @abstainers + @tellers + [@chair] }
+pub spec fn Division.attendance(self) -> [Member] { @votes() + @abstainers + @tellers + [@chair] }
 
 pub spec fn Division.admits(self, member: Member) -> Bool {
   if @roll is some(roll) { roll.has(member) } else { true }
@@ -491,7 +501,7 @@ pub spec fn Share.is_met_by(self, ayes: Int, base_size: Int) -> Bool {
 
 pub spec fn Division.head_count_of(self, base: Base) -> Int {
   match base {
-    :voting => @voters().size
+    :voting => @votes().size
     :present => head_count(@attendance())
     :all_members => if @roll is some(roll) { head_count(roll) } else { 0 }
   }
@@ -508,7 +518,7 @@ pub spec fn Division.requires(self, majority: SpecialMajority?, requirement: Req
 }
 
 pub spec fn Division.votes_by(self, member: Member) -> Int {
-  @voters().count(voter => voter == member)
+  @votes().count(voter => voter == member)
 }
 
 pub spec fn Division.participants(self) -> Int { head_count(@voters() + @tellers + [@chair]) }

@@ -660,3 +660,85 @@ test "three voters who hold thirty proxies don't reach the floor" {
   tally = division.tally_presuming_quorum(assembly, :chair_casts(:aye))
   expect tally.outcome == :void(:below_floor) and tally.participants == 6
 }
+
+test "a proxy that would give its giver a second vote is refused, even if the question would be void" {
+  // Member 1 is an aye and member 2 is a no.
+  (proxies, number): (List<Proxy>, Int) = each(
+    ([proxy(2, 1)], 2),
+    ([proxy(1, 2)], 1),
+    ([proxy(1, 1)], 1),
+    ([proxy(61, 1), proxy(61, 1)], 61),
+    ([proxy(61, 1), proxy(61, 2)], 61),
+  )
+
+  giver = Member(number)
+  division = Division { ..sitting(1, each(1, 30)), proxies }
+  expect division.tally(assembly, :status_quo) fails VotedTwice { member: giver }
+  expect division.tally_presuming_quorum(assembly, :status_quo) fails VotedTwice { member: giver }
+}
+
+test "a member who abstains and votes by proxy is named" {
+  division = Division { ..sitting(10, 12, [Member(31)]), proxies: [proxy(31, each(1, 11))] }
+  expect division.tally(assembly, :status_quo) fails VotedAndAbstained { member: Member(31) }
+  expect division.tally_presuming_quorum(assembly, :status_quo) fails VotedAndAbstained {
+    member: Member(31),
+  }
+}
+
+test "the giver of a proxy vote has to be on the roll" {
+  division = Division {
+    ..sitting(10, 12),
+    proxies: [proxy(310, each(1, 11))],
+    roll: numbered(1, 100),
+  }
+
+  expect division.tally(assembly, :status_quo) fails NotOnRoll { member: Member(310) }
+  expect division.tally_presuming_quorum(assembly, :status_quo) fails NotOnRoll {
+    member: Member(310),
+  }
+}
+
+test "a proxy whose holder didn't vote changes nothing, whoever gave it" {
+  division = Division {
+    ..sitting(10, 12, [Member(23)]),
+    proxies: [proxy(31, 1)],
+    roll: numbered(1, 100),
+  }
+
+  unused = proxy(each(1, 23, 31, 50, 91, 310), each(23, 31, 50, 91, 100, 500))
+  amended = Division { ..division, proxies: division.proxies + [unused] }
+  majority = SpecialMajority { share: :at_least(2, 3), base: each(Base.all) }
+  expect amended.tally(assembly, :status_quo, majority)
+    == division.tally(assembly, :status_quo, majority)
+}
+
+fn base_size(division: Division, base: Base) -> Size? {
+  majority = SpecialMajority { share: :at_least(2, 3), base }
+  division.tally(assembly, :status_quo, majority).requirement?.base_size
+}
+
+test "a proxy vote adds one to those voting and those present, and nothing to the roll" {
+  division = Division {
+    ..sitting(15, 10),
+    proxies: [proxy(31, 1), proxy(32, 16)],
+    roll: numbered(1, 100),
+  }
+
+  expect base_size(division, :voting) == 27
+  expect base_size(division, :present) == 30
+  expect base_size(division, :all_members) == 100
+}
+
+test "a teller or the chair who votes by proxy is present once, and makes up no quorum" {
+  division = Division { ..sitting(10, 9), proxies: [proxy(91, 1), proxy(100, 11)] }
+  expect base_size(division, :voting) == 21
+  expect base_size(division, :present) == 22
+  tally = division.tally(assembly, :status_quo)
+  expect (tally.ayes, tally.noes, tally.participants) == (11, 10, 22)
+  expect tally.outcome == :void(:no_quorum)
+}
+
+test "a chair who votes by proxy keeps the casting vote" {
+  division = Division { ..sitting(10, 11), proxies: [proxy(100, 1)] }
+  expect division.tally(assembly, :chair_casts(:aye)).casting_vote == :aye
+}
