@@ -152,6 +152,8 @@ Tally is Shown {
   fn text(self) -> Text {
     claim result.bytes == @minuted_counts() + @minuted()
 
+    ayes = side_text(@ayes, @ayes_by_proxy)
+    noes = side_text(@noes, @noes_by_proxy)
     abstentions = if @abstentions == 0 { "" } else { ", abstentions {@abstentions}" }
     verdict = match @outcome {
       :carried => "carried"
@@ -169,8 +171,14 @@ Tally is Shown {
     }
 
     mark = if @is_quorum_presumed { " (quorum presumed)" } else { "" }
-    "Ayes {@ayes}, noes {@noes}{abstentions}: {verdict}{casting}{needed}{mark}"
+    "Ayes {ayes}, noes {noes}{abstentions}: {verdict}{casting}{needed}{mark}"
   }
+}
+
+fn side_text(votes: Size, by_proxy: Size) -> Text {
+  claim result.bytes == minuted_side(votes, by_proxy)
+
+  if by_proxy == 0 { "{votes}" } else { "{votes} ({by_proxy} by proxy)" }
 }
 
 // Tallies a division, and counts its quorum from the members who voted in person.
@@ -561,11 +569,17 @@ pub spec fn Tally.follows_the_share(self, share: Share, base_size: Int) -> Bool 
 
 // What the minutes say before the outcome.
 spec fn Tally.minuted_counts(self) -> [u8] {
+  ayes = "Ayes ".bytes + minuted_side(@ayes, @ayes_by_proxy)
+  noes = ", noes ".bytes + minuted_side(@noes, @noes_by_proxy)
   if @abstentions > 0 {
-    "Ayes {@ayes}, noes {@noes}, abstentions {@abstentions}: ".bytes
+    ayes + noes + ", abstentions {@abstentions}: ".bytes
   } else {
-    "Ayes {@ayes}, noes {@noes}: ".bytes
+    ayes + noes + ": ".bytes
   }
+}
+
+spec fn minuted_side(votes: Size, by_proxy: Size) -> [u8] {
+  if by_proxy > 0 { "{votes} ({by_proxy} by proxy)".bytes } else { "{votes}".bytes }
 }
 
 // What the minutes say after the votes.

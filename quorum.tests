@@ -659,6 +659,8 @@ test "three voters who hold thirty proxies don't reach the floor" {
   division = Division { ..sitting(3, 0), proxies: held_by(1, numbered(31, 60)) }
   tally = division.tally_presuming_quorum(assembly, :chair_casts(:aye))
   expect tally.outcome == :void(:below_floor) and tally.participants == 6
+  expect "{tally}"
+    == "Ayes 33 (30 by proxy), noes 0: void, as voters, tellers and chair are below the floor (quorum presumed)"
 }
 
 test "a proxy that would give its giver a second vote is refused, even if the question would be void" {
@@ -741,4 +743,52 @@ test "a teller or the chair who votes by proxy is present once, and makes up no 
 test "a chair who votes by proxy keeps the casting vote" {
   division = Division { ..sitting(10, 11), proxies: [proxy(100, 1)] }
   expect division.tally(assembly, :chair_casts(:aye)).casting_vote == :aye
+}
+
+// Member 1 holds the proxies for the ayes, and member 11 holds those for the noes.
+fn proxy_line(ayes_by_proxy: Size, noes_by_proxy: Size) -> Text {
+  for_ayes = held_by(1, numbered(31, 30 + ayes_by_proxy))
+  for_noes = held_by(11, numbered(34, 33 + noes_by_proxy))
+  division = Division { ..sitting(10, 12), proxies: for_ayes + for_noes }
+  "{division.tally(assembly, :chair_casts(:aye))}"
+}
+
+test proxy_line {
+  3, 0 => "Ayes 13 (3 by proxy), noes 12: carried"
+  3, 1 => "Ayes 13 (3 by proxy), noes 13 (1 by proxy): carried on the chair's casting vote"
+  0, 1 => "Ayes 10, noes 13 (1 by proxy): lost"
+  0, 0 => "Ayes 10, noes 12: lost"
+}
+
+test "a proxy that wasn't used is neither minuted nor present" {
+  division = mostly_unused_proxies()
+  majority = SpecialMajority { share: :at_least(2, 3), base: :present }
+  expect "{division.tally(assembly, :chair_casts(:aye))}"
+    == "Ayes 11 (1 by proxy), noes 12, abstentions 1: lost"
+  expect "{division.tally(assembly, :chair_casts(:aye), majority)}"
+    == "Ayes 11 (1 by proxy), noes 12, abstentions 1: lost; ayes needed 18 (at least 2/3 of 27 present)"
+}
+
+test "proxy votes are minuted whether the quorum is missed or presumed" {
+  division = Division { ..sitting(12, 7), proxies: held_by(1, numbered(31, 60)) }
+  expect "{division.tally(assembly, :chair_casts(:aye))}"
+    == "Ayes 42 (30 by proxy), noes 7: void, as there is no quorum"
+  expect "{division.tally_presuming_quorum(assembly, :chair_casts(:aye))}"
+    == "Ayes 42 (30 by proxy), noes 7: carried (quorum presumed)"
+}
+
+fn special_proxy_line(share: Share, base: Base) -> Text {
+  division = Division {
+    ..sitting(15, 10),
+    proxies: held_by(2, numbered(31, 35)),
+    roll: numbered(1, 100),
+  }
+
+  "{division.tally(assembly, :chair_casts(:aye), SpecialMajority { share, base })}"
+}
+
+test special_proxy_line {
+  :at_least(2, 3), :voting       => "Ayes 20 (5 by proxy), noes 10: carried; ayes needed 20 (at least 2/3 of 30 voting)"
+  :at_least(2, 3), :present      => "Ayes 20 (5 by proxy), noes 10: lost; ayes needed 22 (at least 2/3 of 33 present)"
+  :more_than(1, 2), :all_members => "Ayes 20 (5 by proxy), noes 10: lost; ayes needed 51 (more than 1/2 of 100 on the roll)"
 }
