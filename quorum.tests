@@ -218,9 +218,16 @@ type Seat = Int where 0 <= it < roll_size
 type Threshold = Int where 0 <= it <= roll_size + 1
 
 // What one member did, from which both the record and the expected tally are worked out.
-data Conduct { vote: Side?, abstains_otherwise: Bool, tells: Bool }
+data Conduct { vote: Side?, abstains_otherwise: Bool, appoints_otherwise: Seat?, tells: Bool }
 
 fn Conduct.abstains(self) -> Bool { @vote is none and @abstains_otherwise }
+
+// The holder of this member's proxy.
+fn Conduct.holder(self) -> Seat? {
+  if @vote is none and not @abstains() { @appoints_otherwise } else { none }
+}
+
+fn Conduct.proxy_vote(self, roll: [Conduct; roll_size]) -> Side? { roll[try @holder()].vote }
 
 test "both modes agree with a count of the members, one at a time" (
   roll: [Conduct; roll_size],
@@ -243,12 +250,16 @@ test "both modes agree with a count of the members, one at a time" (
     if conduct.vote == :aye { division.ayes.push(Member(seat)) }
     if conduct.vote == :no { division.noes.push(Member(seat)) }
     if conduct.abstains() { division.abstainers.push(Member(seat)) }
+    if conduct.holder() is some(holder) { division.proxies.push(proxy(seat, holder)) }
     if conduct.tells { division.tellers.push(Member(seat)) }
     if conduct.vote is not none or conduct.tells or seat == chair { participants += 1 }
   }
 
-  ayes = roll.count(conduct => conduct.vote == :aye)
-  noes = roll.count(conduct => conduct.vote == :no)
+  ayes_by_proxy = roll.count(conduct => conduct.proxy_vote(roll) == :aye)
+  noes_by_proxy = roll.count(conduct => conduct.proxy_vote(roll) == :no)
+  ayes = roll.count(conduct => conduct.vote == :aye) + ayes_by_proxy
+  noes = roll.count(conduct => conduct.vote == :no) + noes_by_proxy
+  voters = roll.count(conduct => conduct.vote is not none)
   orders = StandingOrders { quorum, floor }
   for asks_to_presume in [false, true] {
     tally = if asks_to_presume {
@@ -259,11 +270,12 @@ test "both modes agree with a count of the members, one at a time" (
 
     needs_quorum = is_quorum_challenged or not asks_to_presume
     expect (tally.ayes, tally.noes, tally.participants) == (ayes, noes, participants)
+    expect (tally.ayes_by_proxy, tally.noes_by_proxy) == (ayes_by_proxy, noes_by_proxy)
     expect tally.abstentions == roll.count(conduct => conduct.abstains())
     expect tally.outcome
       == if participants < floor {
         :void(:below_floor)
-      } else if needs_quorum and ayes + noes < quorum {
+      } else if needs_quorum and voters < quorum {
         :void(:no_quorum)
       } else {
         expected_outcome((ayes - noes).sign(), rule)
@@ -544,14 +556,15 @@ test "a special majority agrees with a count of the members, one at a time" (
     if conduct.vote == :aye { division.ayes.push(Member(seat)) }
     if conduct.vote == :no { division.noes.push(Member(seat)) }
     if conduct.abstains() { division.abstainers += members([seat, seat]) }
+    if conduct.holder() is some(holder) { division.proxies.push(proxy(seat, holder)) }
     if conduct.tells { division.tellers += members([seat, seat]) }
-    if conduct.vote is not none or conduct.abstains() or conduct.tells or seat == chair {
-      present += 1
-    }
+
+    has_vote = conduct.vote is not none or conduct.proxy_vote(roll) is not none
+    if has_vote or conduct.abstains() or conduct.tells or seat == chair { present += 1 }
   }
 
-  ayes = roll.count(conduct => conduct.vote == :aye)
-  voting = roll.count(conduct => conduct.vote is not none)
+  ayes = roll.count(conduct => conduct.vote == :aye or conduct.proxy_vote(roll) == :aye)
+  voting = roll.count(conduct => conduct.vote is not none or conduct.proxy_vote(roll) is not none)
   orders = StandingOrders { quorum, floor }
   plain = Division { ..division, abstainers: [] }
   division.roll = numbered(0, roll_size - 1) + numbered(0, roll_size - 1)
@@ -791,4 +804,48 @@ test special_proxy_line {
   :at_least(2, 3), :voting       => "Ayes 20 (5 by proxy), noes 10: carried; ayes needed 20 (at least 2/3 of 30 voting)"
   :at_least(2, 3), :present      => "Ayes 20 (5 by proxy), noes 10: lost; ayes needed 22 (at least 2/3 of 33 present)"
   :more_than(1, 2), :all_members => "Ayes 20 (5 by proxy), noes 10: lost; ayes needed 51 (more than 1/2 of 100 on the roll)"
+}
+
+// This includes one number that isn't on the roll.
+type Number = Int where 0 <= it <= roll_size
+
+test "any proxies are refused exactly when they'd count somebody twice, or a stranger" (
+  roll: [Conduct; roll_size],
+  appointments: List<(Number, Number)>,
+) {
+  var division = Division {
+    ayes: [],
+    noes: [],
+    tellers: [],
+    chair: Member(0),
+    roll: numbered(0, roll_size - 1),
+  }
+
+  var times_counted = [0; roll_size + 1]
+  for seat, conduct in roll {
+    if conduct.vote == :aye { division.ayes.push(Member(seat)) }
+    if conduct.vote == :no { division.noes.push(Member(seat)) }
+    if conduct.abstains() { division.abstainers.push(Member(seat)) }
+    if conduct.vote is not none or conduct.abstains() { times_counted[seat] += 1 }
+  }
+
+  // Each proxy that's accepted stays in the record for the next.
+  for (giver, holder) in appointments {
+    amended = Division { ..division, proxies: division.proxies + [proxy(giver, holder)] }
+    member = Member(giver)
+    is_used = holder < roll_size and roll[holder].vote is not none
+    if is_used and giver == roll_size {
+      expect amended.tally(society, :status_quo) fails NotOnRoll { member: member }
+    } else if is_used and roll[giver].abstains() {
+      expect amended.tally(society, :status_quo) fails VotedAndAbstained { member: member }
+    } else if is_used and times_counted[giver] > 0 {
+      expect amended.tally(society, :status_quo) fails VotedTwice { member: member }
+    } else {
+      if is_used { times_counted[giver] += 1 }
+
+      tally = amended.tally(society, :status_quo)
+      expect tally.ayes + tally.noes + tally.abstentions == times_counted.sum()
+      division = amended
+    }
+  }
 }
