@@ -1,7 +1,7 @@
 // The harm that a tally must never do, worded without regard to how it's worked out. This file is
 // only here for its proofs, and the package's users can't import it.
 import ./quorum {
-  CastingRule, Division, Member, Outcome, SpecialMajority, StandingOrders, head_count,
+  CastingRule, Division, Member, Outcome, Proxy, SpecialMajority, StandingOrders, head_count,
 }
 
 must be proved
@@ -169,6 +169,77 @@ pub proof fn abstaining_rescues_nothing(
   }
 }
 
+// Whatever proxies are listed, a void question stays void, and for the same reason.
+pub proof fn proxies_rescue_nothing(
+  division: Division,
+  proxies: List<Proxy>,
+  orders: StandingOrders,
+  rule: CastingRule,
+  majority: SpecialMajority?,
+) {
+  spec amended = Division { ..division, proxies }
+
+  claim if division.tally(orders, rule, majority) returns first
+      and first.outcome is :void(_)
+      and amended.tally(orders, rule, majority) returns second {
+    second.outcome == first.outcome
+  }
+
+  claim if division.tally_presuming_quorum(orders, rule, majority) returns first
+      and first.outcome is :void(_)
+      and amended.tally_presuming_quorum(orders, rule, majority) returns second {
+    second.outcome == first.outcome
+  }
+}
+
+// However the proxies are given and held, no member gets a second say.
+pub proof fn proxies_multiply_nobody(
+  members: [Member],
+  division: Division,
+  orders: StandingOrders,
+  rule: CastingRule,
+  majority: SpecialMajority?,
+) {
+  require every member in division.ayes + division.noes + division.abstainers {
+    members.has(member)
+  }
+
+  require every proxy in division.proxies { members.has(proxy.giver) }
+
+  claim if division.tally(orders, rule, majority) returns tally {
+    tally.ayes + tally.noes + tally.abstentions <= members.size
+  }
+
+  claim if division.tally_presuming_quorum(orders, rule, majority) returns tally {
+    tally.ayes + tally.noes + tally.abstentions <= members.size
+  }
+
+  if division.is_in_order() {
+    head_count_covers(division.votes(), division.votes())
+    head_counts_fit(division.votes(), division.abstainers, members)
+  }
+}
+
+// Where no holder voted in person, or there are no proxies, only the lobbies are counted.
+pub proof fn unused_proxies_add_no_votes(
+  division: Division,
+  orders: StandingOrders,
+  rule: CastingRule,
+  majority: SpecialMajority?,
+) {
+  require every proxy in division.proxies { not division.voters().has(proxy.holder) }
+
+  claim if division.tally(orders, rule, majority) returns tally {
+    (tally.ayes, tally.noes) == (division.ayes.size, division.noes.size)
+      and (tally.ayes_by_proxy, tally.noes_by_proxy) == (0, 0)
+  }
+
+  claim if division.tally_presuming_quorum(orders, rule, majority) returns tally {
+    (tally.ayes, tally.noes) == (division.ayes.size, division.noes.size)
+      and (tally.ayes_by_proxy, tally.noes_by_proxy) == (0, 0)
+  }
+}
+
 // However often the members are listed, a base is never larger than the number of them.
 pub proof fn repeats_swell_no_base(
   members: [Member],
@@ -211,6 +282,9 @@ pub proof fn a_stranger_is_never_counted(
     or division.abstainers.has(stranger)
     or division.tellers.has(stranger)
     or division.chair == stranger
+    or (any proxy in division.proxies {
+      proxy.giver == stranger and division.voters().has(proxy.holder)
+    })
 
   claim division.tally(orders, rule, majority) fails
   claim division.tally_presuming_quorum(orders, rule, majority) fails
@@ -228,6 +302,16 @@ proof fn head_count_fits(members: [Member], room: [Member]) {
   } else {
     head_count_fits(earlier, room.filter(member => member != last))
   }
+}
+
+proof fn head_counts_fit(first: [Member], second: [Member], room: [Member]) {
+  require every member in first { room.has(member) and not second.has(member) }
+  require every member in second { room.has(member) }
+
+  claim head_count(first) + head_count(second) <= room.size
+
+  head_count_fits(first, room.filter(member => not second.has(member)))
+  head_count_fits(second, room.filter(member => second.has(member)))
 }
 
 proof fn head_count_covers(members: [Member], room: [Member]) {
