@@ -32,8 +32,7 @@ The ticket for proxies says that each one whose holder voted adds a vote, and ad
 - A division needs a chair, but may have any number of tellers, including none. The chair may be a teller, and a teller who is listed twice counts once.
 - A teller or the chair may vote, and counts toward the quorum only by voting in person.
 - A teller or the chair may abstain, and still counts toward the floor. A chair who abstained, or who voted by proxy, keeps the casting vote.
-- A member may hold any number of proxies. A casting vote carries none of them.
-- The bases of those voting and those present include the givers of proxy votes. The base of all members is just the roll.
+- A casting vote carries none of the proxies that the chair holds.
 - A quorum or a floor of 0 is accepted.
 - A share is printed as given, and isn't reduced.
 - A million members tally in about a second.

@@ -22,11 +22,11 @@ fn main() {
 }
 ```
 
-A `Member` is a number on your roll. The `quorum` is the fewest ayes and noes together. The `floor` is the fewest participants: voters, tellers and chair, with each member counted once.
+A `Member` is a number on your roll. The `quorum` is the fewest voters, who are those in the `ayes` and the `noes`. The `floor` is the fewest participants: voters, tellers and chair, with each member counted once.
 
 A division may list `abstainers`, who were present but count toward neither the quorum nor the floor. It may also give the `roll`, so that a mistyped number is refused. A member who is listed twice in either counts once, and an empty roll is still a roll.
 
-A `Tally` has the `ayes`, the `noes`, the `abstentions`, the `participants`, any `casting_vote`, `is_quorum_presumed` and the `outcome`, which is `:carried`, `:lost`, `:tied`, `:void(:below_floor)` or `:void(:no_quorum)`.
+A `Tally` has the `ayes`, the `noes`, the `ayes_by_proxy`, the `noes_by_proxy`, the `abstentions`, the `participants`, any `casting_vote`, `is_quorum_presumed` and the `outcome`, which is `:carried`, `:lost`, `:tied`, `:void(:below_floor)` or `:void(:no_quorum)`.
 
 ## Special majorities
 In either mode, pass a `SpecialMajority` as the last argument.
@@ -58,22 +58,49 @@ fn main() {
 
 | Base | Who is in it, once each |
 |-|-|
-| `:voting` | The ayes and the noes |
-| `:present` | The voters, the abstainers, the tellers and the chair |
+| `:voting` | The ayes and the noes, in person or by proxy |
+| `:present` | Those voting, the abstainers, the tellers and the chair |
 | `:all_members` | Everyone on the roll |
 
 The ayes needed are the fewest that meet the share, unrounded, and never fewer than one. The floor and the quorum come first. A question that isn't void is carried if it has the ayes needed, and is otherwise lost, even with more ayes than noes. It's never tied, and gets no casting vote under any rule.
 
 The tally's `requirement` has the `majority`, the `base_size` and the `ayes_needed`, even if the question is void. Under a simple majority it's none.
 
+## Proxies
+In either mode, a division may list `proxies`. Each names its `giver` and its `holder`, who may hold any number. Leave the giver out of the `ayes` and the `noes`, which are for those who voted in person.
+
+```stet
+import clerks/quorum { Division, Member, Proxy, StandingOrders }
+
+fn main() {
+  orders = StandingOrders { quorum: 4, floor: 6 }
+  division = Division {
+    ayes: [Member(11), Member(12)],
+    noes: [Member(13), Member(14)],
+    tellers: [Member(15), Member(16)],
+    chair: Member(1),
+    proxies: [Proxy { giver: Member(17), holder: Member(11) }],
+  }
+
+  tally = division.tally(orders, :status_quo)
+  Console.print("{tally}")  // Ayes 3 (1 by proxy), noes 2: carried
+}
+```
+
+A proxy adds one vote to the lobby in which its holder voted in person. The tally's `ayes` and `noes` include those votes, and `ayes_by_proxy` and `noes_by_proxy` say how many there were, even if the question is void. They count toward neither the quorum nor the floor, and add no participants.
+
+Under a special majority, each proxy vote adds one to those voting. It adds one to those present too, unless its giver is a teller or the chair, who is there already.
+
+If the holder didn't vote in person, the proxy adds nothing, so it can't be passed on. Such a proxy isn't checked, even against the roll, so take care over the holder's number. Any other proxy is its giver's vote, so the division is refused if that member also votes or abstains, has a second proxy vote, or is missing from the roll. If a giver turns up to vote, take their proxy off the list.
+
 ## Refusals
 A call fails in these cases, even if the question would be void. Each failure prints as a sentence. If several apply, you get one of them.
 
 | Failure | Why |
 |-|-|
-| `VotedTwice { member }` | The member is recorded twice in one lobby, or in both |
-| `VotedAndAbstained { member }` | The member both votes and abstains |
-| `NotOnRoll { member }` | A roll is given, and this voter, abstainer, teller or chair isn't on it |
+| `VotedTwice { member }` | The member is recorded twice in one lobby, or in both, in person or by proxy |
+| `VotedAndAbstained { member }` | The member both votes, in person or by proxy, and abstains |
+| `NotOnRoll { member }` | A roll is given, and this voter, giver of a proxy vote, abstainer, teller or chair isn't on it |
 | `NoRoll {}` | The base is `:all_members`, and no roll is given |
 | `ShareNotAllowed { share }` | The share isn't one of those above |
 
@@ -92,7 +119,7 @@ A chair who has already voted still gets the casting vote, and a division with n
 To ask the chair only when there's a tie, tally with `:no_casting_vote`, and if that's `:tied`, tally again with `:chair_casts`.
 
 ## Presuming a quorum
-`division.tally_presuming_quorum(orders, rule)` accepts a division with fewer votes than the quorum, and marks the tally as presumed. If someone challenges the quorum, set the division's `is_quorum_challenged`, and it's counted as usual. demo/main.stet shows both modes.
+`division.tally_presuming_quorum(orders, rule)` accepts a division with fewer voters than the quorum, and marks the tally as presumed. If someone challenges the quorum, set the division's `is_quorum_challenged`, and it's counted as usual. demo/main.stet shows both modes.
 
 A strict assembly can ban the call in its project's package.stet. Any program or library there that makes it then doesn't build.
 
@@ -101,6 +128,9 @@ A strict assembly can ban the call in its project's package.stet. Any program or
 
 A block that names a path, such as `limits src/main.stet`, bans the call only there. So if your package.stet already has such blocks, add the `nobody` line to each, and give every other program and library a block too.
 
+## If you used this package before proxies
+A division with no proxies gives the same answer and line, there are no new failures, and your ban needs no change. A pattern that lists every field of a `Division` or a `Tally` has to end with `..`. If you add a tally's `ayes` and `noes` to find how many voted in person, subtract those by proxy.
+
 ## If you used this package before special majorities
 Your calls give the same answers and lines, and your ban needs no change. Two kinds of code have to change, and the compiler points out both:
 - **Code that takes `VotedTwice` to be the only failure.** That's a `fails VotedTwice` list, a `catch e` that reads `e.member`, or a `match e` with no other arm. Add the other four failures, or handle them. They can't happen until you give abstainers, a roll or a special majority.
@@ -108,26 +138,26 @@ Your calls give the same answers and lines, and your ban needs no change. Two ki
 
 ## What's proved
 These hold in both modes, for every division, standing orders, rule and majority:
-- The reported ayes and noes equal the votes recorded. A casting vote is never added to them.
-- No member number is counted twice in the ayes, the noes, the abstentions, the participants or any base. One who has several parts is one participant.
+- The reported ayes and noes equal the votes recorded: those in person, and one for each proxy whose holder is in that lobby. The tally gives how many of each were by proxy. A casting vote is never added to them.
+- No member number is counted twice in the ayes, the noes, the abstentions, the participants or any base, whether in person or by proxy. One who has several parts is one participant.
 - A division is refused exactly when one of the refusals above applies. The failure is one that does, and any member or share that it names is at fault.
-- Given a roll, nobody outside it is ever counted.
+- Given a roll, nobody outside it is ever counted, in person or by proxy.
 - A question is void whenever its participants are below the floor.
-- Otherwise it's void exactly when its voters are below the quorum and the quorum isn't presumed.
-- Abstaining never rescues a void question.
+- Otherwise it's void exactly when its voters in person are below the quorum and the quorum isn't presumed.
+- Neither abstaining nor proxies ever rescue a void question.
 - A quorum is presumed, and the tally's `is_quorum_presumed` is set, exactly when you ask for that and nobody has challenged it.
 - Under a simple majority, a question that isn't void goes to the side with more votes. Only a tie gets a casting vote, which is the one in the table above.
 - Under a special majority, a question is carried exactly when it isn't void, has an aye, and its ayes meet the share. Otherwise it's void or lost, and it never gets a casting vote. The tally gives the size of the base and the fewest ayes that would do.
 - A special majority never carries a question unless it has more ayes than noes.
 - Presuming a quorum never changes an outcome that wasn't void.
 - Once the quorum is challenged, both calls give the same tally.
-- A printed tally gives its ayes, its noes, any abstentions and its outcome, with the reason if it's void. It gives the ayes needed, the share and the base exactly when there's a special majority and the question isn't void. It says "on the chair's casting vote" exactly when there was one, and "(quorum presumed)" exactly when it was.
+- A printed tally gives its ayes and its noes, each with any number by proxy, then any abstentions and its outcome, with the reason if it's void. It gives the ayes needed, the share and the base exactly when there's a special majority and the question isn't void. It says "on the chair's casting vote" exactly when there was one, and "(quorum presumed)" exactly when it was.
 - A tally always finishes, and doesn't panic, given enough memory.
 
-The proofs start from the division and the orders that you pass in. Unless you give the roll, any number counts as a member. Nothing checks that a challenge was recorded, or that the quorum, the floor and the majority are the ones in your standing orders. So the ban doesn't stop a program from passing a quorum of 0.
+The proofs start from the division and the orders that you pass in. Unless you give the roll, any number counts as a member. Nothing checks that a challenge was recorded, that a proxy was really given, or that the quorum, the floor and the majority are the ones in your standing orders. So the ban doesn't stop a program from passing a quorum of 0.
 
 ## What's only tested
-The wording of the failures is only tested. So is speed: test/million.sh tallies a million members against each base, with a generous time limit.
+The wording of the failures is only tested. So is speed: test/million.sh tallies a million members against each base, with and without proxies, under a generous time limit.
 
 The ban and a tally's read-only fields aren't proved. The compiler enforces them when it builds your program, and the scripts in test/ add the package to a new program to check that:
 - The examples above run, and print what their comments say.

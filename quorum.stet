@@ -73,7 +73,7 @@ Share is Shown {
 
 pub type Base =
   | voting       // The ayes and the noes, in person or by proxy.
-  | present      // Those, the abstainers, the tellers and the chair.
+  | present      // Those voting, the abstainers, the tellers and the chair.
   | all_members  // Everyone on the roll.
 
 const max_denominator = 10_000

@@ -2,7 +2,7 @@
 # README's examples run in another project, and print what their comments say.
 . test/support/importer.sh
 
-for heading in '# quorum' '## Special majorities'; do
+for heading in '# quorum' '## Special majorities' '## Proxies'; do
   read_example "$heading"
   expect_prints "$example_prints" <<END
 $example
