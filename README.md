@@ -24,7 +24,7 @@ fn main() {
 
 A `Member` is a number on your roll. The `quorum` is the fewest voters, who are those in the `ayes` and the `noes`. The `floor` is the fewest participants: voters, tellers and chair, with each member counted once.
 
-A division may list `abstainers`, who were present but count toward neither the quorum nor the floor. It may also give the `roll`, so that a mistyped number is refused. A member who is listed twice in either counts once, and an empty roll is still a roll.
+A division may list `abstainers`, who were present but count toward neither the quorum nor the floor. It may also give the `roll`, so that a number that isn't on it is refused, except in a proxy whose holder didn't vote in person. A member who is listed twice in either counts once, and an empty roll is still a roll.
 
 A `Tally` has the `ayes`, the `noes`, the `ayes_by_proxy`, the `noes_by_proxy`, the `abstentions`, the `participants`, any `casting_vote`, `is_quorum_presumed` and the `outcome`, which is `:carried`, `:lost`, `:tied`, `:void(:below_floor)` or `:void(:no_quorum)`.
 
@@ -137,16 +137,16 @@ Your calls give the same answers and lines, and your ban needs no change. Two ki
 - **A pattern that lists every field of a `Division` or a `Tally`.** End it with `..`.
 
 ## What's proved
-These hold in both modes, for every division, standing orders, rule and majority:
+These hold in both modes, for every division, standing orders, rule and majority. Refusals come first, so a division that's refused has no tally, and isn't void.
+- A division is refused exactly when a case under Refusals applies. The failure gives a true reason, and any member or share that it names is at fault.
 - The reported ayes and noes equal the votes recorded: those in person, and one for each proxy whose holder is in that lobby. The tally gives how many of each were by proxy. A casting vote is never added to them.
-- No member number is counted twice in the ayes, the noes, the abstentions, the participants or any base, whether in person or by proxy. One who has several parts is one participant.
-- A division is refused exactly when one of the refusals above applies. The failure is one that does, and any member or share that it names is at fault.
+- No member number is counted twice in the ayes, the noes, the abstentions, the participants or any base, whether in person or by proxy. So a teller who also votes is one participant. A chair who voted keeps the casting vote, though.
 - Given a roll, nobody outside it is ever counted, in person or by proxy.
 - A question is void whenever its participants are below the floor.
-- Otherwise it's void exactly when its voters in person are below the quorum and the quorum isn't presumed.
+- A question that reaches the floor is void exactly when its voters in person are below the quorum and the quorum isn't presumed.
 - Neither abstaining nor proxies ever rescue a void question.
 - A quorum is presumed, and the tally's `is_quorum_presumed` is set, exactly when you ask for that and nobody has challenged it.
-- Under a simple majority, a question that isn't void goes to the side with more votes. Only a tie gets a casting vote, which is the one in the table above.
+- Under a simple majority, a question that isn't void goes to the side with more votes. Only a tie gets a casting vote, which is the one in the table under Ties.
 - Under a special majority, a question is carried exactly when it isn't void, has an aye, and its ayes meet the share. Otherwise it's void or lost, and it never gets a casting vote. The tally gives the size of the base and the fewest ayes that would do.
 - A special majority never carries a question unless it has more ayes than noes.
 - Presuming a quorum never changes an outcome that wasn't void.
@@ -154,7 +154,9 @@ These hold in both modes, for every division, standing orders, rule and majority
 - A printed tally gives its ayes and its noes, each with any number by proxy, then any abstentions and its outcome, with the reason if it's void. It gives the ayes needed, the share and the base exactly when there's a special majority and the question isn't void. It says "on the chair's casting vote" exactly when there was one, and "(quorum presumed)" exactly when it was.
 - A tally always finishes, and doesn't panic, given enough memory.
 
-The proofs start from the division and the orders that you pass in. Unless you give the roll, any number counts as a member. Nothing checks that a challenge was recorded, that a proxy was really given, or that the quorum, the floor and the majority are the ones in your standing orders. So the ban doesn't stop a program from passing a quorum of 0.
+The proofs start from the division and the orders that you pass in. Unless you give the roll, any number counts as a member. Even with the roll, a proxy's holder is checked only if that number voted in person. So a mistyped holder can lose a vote without warning, and change the outcome.
+
+Nothing checks that a challenge was recorded, that a proxy was really given, or that the quorum, the floor and the majority are the ones in your standing orders. So the ban doesn't stop a program from passing a quorum of 0.
 
 ## What's only tested
 The wording of the failures is only tested. So is speed: test/million.sh tallies a million members against each base, with and without proxies, under a generous time limit.
