@@ -849,3 +849,48 @@ test "any proxies are refused exactly when they'd count somebody twice, or a str
     }
   }
 }
+
+// The roll is 1 to 100.
+fn enrolled(ayes: Size, noes: Size, proxies: List<Proxy>) -> Division {
+  Division { ..sitting(ayes, noes), proxies, roll: numbered(1, 100) }
+}
+
+fn line_or_refusal(division: Division) -> Text {
+  "{division.tally(assembly, :chair_casts(:aye))}" catch e { "{e}" }
+}
+
+fn holder_line(holder: Int) -> Text {
+  line_or_refusal(enrolled(10, 12, held_by(holder, numbered(31, 33))))
+}
+
+test holder_line {
+  1   => "Ayes 13 (3 by proxy), noes 12: carried"
+  101 => "number 101 is not on the roll"
+  71  => "Ayes 10, noes 12: lost"
+}
+
+test "a mistyped holder is named in both modes, under any majority, and before void" {
+  division =
+    each(enrolled(10, 12, held_by(101, numbered(31, 33))), enrolled(3, 0, [proxy(31, 101)]))
+
+  majority: SpecialMajority? =
+    each(none, SpecialMajority { share: :at_least(2, 3), base: :present })
+  expect division.tally(assembly, :chair_casts(:aye), majority) fails NotOnRoll {
+    member: Member(101),
+  }
+
+  expect division.tally_presuming_quorum(assembly, :chair_casts(:aye), majority) fails NotOnRoll {
+    member: Member(101),
+  }
+}
+
+test "the giver of an unused proxy has to be on the roll, and may have voted" {
+  expect line_or_refusal(enrolled(10, 12, [proxy(131, 50)])) == "number 131 is not on the roll"
+  expect line_or_refusal(enrolled(10, 12, held_by(50, members([31, 22]))))
+    == "Ayes 10, noes 12: lost"
+}
+
+test "without a roll, a mistyped holder is taken for an absent member" {
+  division = Division { ..sitting(10, 12), proxies: held_by(101, numbered(31, 33)) }
+  expect line_or_refusal(division) == "Ayes 10, noes 12: lost"
+}
