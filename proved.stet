@@ -66,7 +66,10 @@ pub proof fn enough_members_are_heard(
 
   require division.votes().all_distinct(member => member)
   require every member in division.votes() { not division.abstainers.has(member) }
-  require every member in division.attendance() { division.admits(member) }
+  require every member: Member {
+    if division.names(member) { division.admits(member) }
+  }
+
   require division.can_apply(majority)
 
   claim if division.ayes.size + division.noes.size >= orders.quorum {
@@ -268,8 +271,8 @@ pub proof fn repeats_swell_no_base(
   }
 }
 
-// Whatever part a stranger to the roll takes, there's no tally to count them in.
-pub proof fn a_stranger_is_never_counted(
+// Wherever a number that isn't on the roll is written, there's no tally for it to sway.
+pub proof fn a_stranger_is_never_overlooked(
   stranger: Member,
   division: Division,
   orders: StandingOrders,
@@ -282,12 +285,35 @@ pub proof fn a_stranger_is_never_counted(
     or division.abstainers.has(stranger)
     or division.tellers.has(stranger)
     or division.chair == stranger
-    or (any proxy in division.proxies {
-      proxy.giver == stranger and division.voters().has(proxy.holder)
-    })
+    or (any proxy in division.proxies { proxy.giver == stranger })
+    or (any proxy in division.proxies { proxy.holder == stranger })
 
   claim division.tally(orders, rule, majority) fails
   claim division.tally_presuming_quorum(orders, rule, majority) fails
+}
+
+// A roll that has every number in the record neither stops a tally nor changes it.
+pub proof fn a_full_roll_changes_nothing(
+  roll: List<Member>,
+  division: Division,
+  orders: StandingOrders,
+  rule: CastingRule,
+  majority: SpecialMajority?,
+) {
+  spec enrolled = Division { ..division, roll }
+
+  require division.roll is none
+  require every member: Member {
+    if division.names(member) { roll.has(member) }
+  }
+
+  claim if division.tally(orders, rule, majority) returns first {
+    enrolled.tally(orders, rule, majority) returns second and second == first
+  }
+
+  claim if division.tally_presuming_quorum(orders, rule, majority) returns first {
+    enrolled.tally_presuming_quorum(orders, rule, majority) returns second and second == first
+  }
 }
 
 proof fn head_count_fits(members: [Member], room: [Member]) {

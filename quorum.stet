@@ -192,7 +192,7 @@ pub fn Division.tally(
   claim fails == not (@is_in_order() and @can_apply(majority))
   claim if fails VotedTwice { member } { @votes_by(member) > 1 }
   claim if fails VotedAndAbstained { member } { @votes().has(member) and @abstainers.has(member) }
-  claim if fails NotOnRoll { member } { @attendance().has(member) and not @admits(member) }
+  claim if fails NotOnRoll { member } { @names(member) and not @admits(member) }
   claim if fails NoRoll(_) { majority?.base == :all_members and @roll is none }
   claim if fails ShareNotAllowed { share } { majority?.share == share and not share.is_lawful() }
   claim if succeeds {
@@ -231,7 +231,7 @@ pub restricted fn Division.tally_presuming_quorum(
   claim fails == not (@is_in_order() and @can_apply(majority))
   claim if fails VotedTwice { member } { @votes_by(member) > 1 }
   claim if fails VotedAndAbstained { member } { @votes().has(member) and @abstainers.has(member) }
-  claim if fails NotOnRoll { member } { @attendance().has(member) and not @admits(member) }
+  claim if fails NotOnRoll { member } { @names(member) and not @admits(member) }
   claim if fails NoRoll(_) { majority?.base == :all_members and @roll is none }
   claim if fails ShareNotAllowed { share } { majority?.share == share and not share.is_lawful() }
   claim if succeeds {
@@ -368,7 +368,7 @@ fn Division.count(self) -> Count fails VotedTwice | VotedAndAbstained | NotOnRol
   claim fails == not @is_in_order()
   claim if fails VotedTwice { member } { @votes_by(member) > 1 }
   claim if fails VotedAndAbstained { member } { @votes().has(member) and @abstainers.has(member) }
-  claim if fails NotOnRoll { member } { @attendance().has(member) and not @admits(member) }
+  claim if fails NotOnRoll { member } { @names(member) and not @admits(member) }
   claim if succeeds {
     result.ayes == @votes_in(@ayes) and result.noes == @votes_in(@noes)
   }
@@ -478,7 +478,19 @@ pub spec fn Division.has_distinct_voters(self) -> Bool { @votes().all_distinct(m
 pub spec fn Division.is_in_order(self) -> Bool {
   @has_distinct_voters()
     and (every member in @votes() { not @abstainers.has(member) })
-    and (every member in @attendance() { @admits(member) })
+    and (every member: Member {
+      if @names(member) { @admits(member) }
+    })
+}
+
+// The number is somewhere in the record, other than the roll, whether or not it's counted.
+pub spec fn Division.names(self, member: Member) -> Bool {
+  @ayes.has(member)
+    or @noes.has(member)
+    or @abstainers.has(member)
+    or @tellers.has(member)
+    or @chair == member
+    or (any proxy in @proxies { proxy.giver == member or proxy.holder == member })
 }
 
 pub spec fn Division.attendance(self) -> [Member] { @votes() + @abstainers + @tellers + [@chair] }

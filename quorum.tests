@@ -717,7 +717,7 @@ test "a proxy whose holder didn't vote changes nothing, whoever gave it" {
   division = Division {
     ..sitting(10, 12, [Member(23)]),
     proxies: [proxy(31, 1)],
-    roll: numbered(1, 100),
+    roll: numbered(1, 100) + members([310, 500]),
   }
 
   unused = proxy(each(1, 23, 31, 50, 91, 310), each(23, 31, 50, 91, 100, 500))
@@ -809,7 +809,7 @@ test special_proxy_line {
 // This includes one number that isn't on the roll.
 type Number = Int where 0 <= it <= roll_size
 
-test "any proxies are refused exactly when they'd count somebody twice, or a stranger" (
+test "any proxies are refused exactly when they'd count somebody twice, or name a stranger" (
   roll: [Conduct; roll_size],
   appointments: List<(Number, Number)>,
 ) {
@@ -834,8 +834,8 @@ test "any proxies are refused exactly when they'd count somebody twice, or a str
     amended = Division { ..division, proxies: division.proxies + [proxy(giver, holder)] }
     member = Member(giver)
     is_used = holder < roll_size and roll[holder].vote is not none
-    if is_used and giver == roll_size {
-      expect amended.tally(society, :status_quo) fails NotOnRoll { member: member }
+    if giver == roll_size or holder == roll_size {
+      expect amended.tally(society, :status_quo) fails NotOnRoll { member: Member(roll_size) }
     } else if is_used and roll[giver].abstains() {
       expect amended.tally(society, :status_quo) fails VotedAndAbstained { member: member }
     } else if is_used and times_counted[giver] > 0 {
