@@ -1,12 +1,7 @@
 # Notes
 
 ## Open questions
-The ticket for proxies says that each one whose holder voted adds a vote, and adds one to those present. In the first three cases below that would break rule 2 or rule 13, so the rule is kept.
-
-1. **What if a proxy would give its giver a second vote, or its giver abstained?** The giver may have voted in person too, or have two proxies whose holders voted, or the same one listed twice. The division is refused, with `VotedTwice` or `VotedAndAbstained`, as when the clerk puts the giver's number in a lobby. The alternative is that taking part in person revokes a proxy, and that one of several proxies prevails, but the record doesn't say which.
-2. **What if the giver of a proxy vote isn't on the roll?** The division is refused, with `NotOnRoll`. The alternative is to leave that vote out, which would hide a mistyped number.
-3. **May a teller or the chair vote by proxy?** It's accepted, and the vote counts. That member is already among those present, so the vote adds nothing to that base. The alternative is to refuse it.
-4. **Should a proxy be checked if its holder didn't vote in person?** It adds nothing to any count, so it's never a reason to refuse a division, even if its giver or its holder isn't on the roll. So a mistyped holder's number loses a vote without a word. The alternative is to check every proxy against the roll.
+None.
 
 ## Rules that must always hold
 1. The ayes and noes that are reported are the votes that were recorded, in person or by proxy. A proxy is a vote in the lobby where its holder voted in person, and otherwise adds nothing to any count.
@@ -21,9 +16,12 @@ The ticket for proxies says that each one whose holder voted adds a vote, and ad
 10. A printed tally gives its votes and its outcome, and says whenever a side had proxy votes, there were abstentions, there was a casting vote or the quorum was presumed. If a special majority decided it, it gives the ayes needed, the share and the base.
 11. Under a special majority, a question is carried exactly when it isn't void, and has an aye, and its ayes meet the share. If it's neither carried nor void, it's lost, and there's never a casting vote.
 12. Abstaining never rescues a void question.
-13. Given a roll, nobody outside it is ever counted, in person or by proxy.
+13. Given a roll, a division that names any number outside it is refused, in either mode and even if it would be void. That includes the giver and the holder of every proxy, used or not.
 14. Proxies never rescue a void question. They count toward neither the quorum nor the floor, and add no participants.
 15. A division with no proxies gets the answer and the line that it got before there were proxies.
+16. Proxies need no roll. A division that has a tally without a roll has the same one with any roll that has all its numbers.
+17. A proxy vote whose giver also votes, abstains or has a second proxy vote is refused. An unused proxy is checked only against the roll.
+18. A teller or the chair may vote by proxy, and is present once.
 
 ## Other rules
 - A division that's below both the floor and the quorum is reported as below the floor.

@@ -24,7 +24,7 @@ fn main() {
 
 A `Member` is a number on your roll. The `quorum` is the fewest voters, who are those in the `ayes` and the `noes`. The `floor` is the fewest participants: voters, tellers and chair, with each member counted once.
 
-A division may list `abstainers`, who were present but count toward neither the quorum nor the floor. It may also give the `roll`, so that a number that isn't on it is refused, except in a proxy whose holder didn't vote in person. A member who is listed twice in either counts once, and an empty roll is still a roll.
+A division may list `abstainers`, who were present but count toward neither the quorum nor the floor. It may also give the `roll`, so that a number that isn't on it is refused. A member who is listed twice in either counts once, and an empty roll is still a roll.
 
 A `Tally` has the `ayes`, the `noes`, the `ayes_by_proxy`, the `noes_by_proxy`, the `abstentions`, the `participants`, any `casting_vote`, `is_quorum_presumed` and the `outcome`, which is `:carried`, `:lost`, `:tied`, `:void(:below_floor)` or `:void(:no_quorum)`.
 
@@ -91,7 +91,9 @@ A proxy adds one vote to the lobby in which its holder voted in person. The tall
 
 Under a special majority, each proxy vote adds one to those voting. It adds one to those present too, unless its giver is a teller or the chair, who is there already.
 
-If the holder didn't vote in person, the proxy adds nothing, so it can't be passed on. Such a proxy isn't checked, even against the roll, so take care over the holder's number. Any other proxy is its giver's vote, so the division is refused if that member also votes or abstains, has a second proxy vote, or is missing from the roll. If a giver turns up to vote, take their proxy off the list.
+If the holder didn't vote in person, the proxy adds nothing, so it can't be passed on. Any other proxy is its giver's vote, so the division is refused if that member also votes or abstains, or has a second proxy vote. If a giver turns up to vote, take their proxy off the list.
+
+Proxies need no roll. If you give one, the giver and the holder of every proxy have to be on it, whether or not the holder voted. Nothing else about an unused proxy is checked. The tally can't know that a number was mistyped as another member's, or of any mistyped number if there's no roll. A holder's votes may then be lost or go to the other side, without warning, and change the outcome.
 
 ## Refusals
 A call fails in these cases, even if the question would be void. Each failure prints as a sentence. If several apply, you get one of them.
@@ -100,7 +102,7 @@ A call fails in these cases, even if the question would be void. Each failure pr
 |-|-|
 | `VotedTwice { member }` | The member is recorded twice in one lobby, or in both, in person or by proxy |
 | `VotedAndAbstained { member }` | The member both votes, in person or by proxy, and abstains |
-| `NotOnRoll { member }` | A roll is given, and this voter, giver of a proxy vote, abstainer, teller or chair isn't on it |
+| `NotOnRoll { member }` | A roll is given, and this voter, abstainer, teller, chair, or giver or holder of any proxy isn't on it |
 | `NoRoll {}` | The base is `:all_members`, and no roll is given |
 | `ShareNotAllowed { share }` | The share isn't one of those above |
 
@@ -128,6 +130,9 @@ A strict assembly can ban the call in its project's package.stet. Any program or
 
 A block that names a path, such as `limits src/main.stet`, bans the call only there. So if your package.stet already has such blocks, add the `nobody` line to each, and give every other program and library a block too.
 
+## If you used this package before every proxy was checked against the roll
+A division that gives a roll is now refused, with `NotOnRoll`, if an unused proxy's giver or holder isn't on it. That proxy used to be ignored, so a saved division that once had a tally may now be refused. Correct the number, or take the proxy off the list. A division with no roll, or with every number on its roll, gives the same answer and line.
+
 ## If you used this package before proxies
 A division with no proxies gives the same answer and line, there are no new failures, and your ban needs no change. A pattern that lists every field of a `Division` or a `Tally` has to end with `..`. If you add a tally's `ayes` and `noes` to find how many voted in person, subtract those by proxy.
 
@@ -141,7 +146,8 @@ These hold in both modes, for every division, standing orders, rule and majority
 - A division is refused exactly when a case under Refusals applies. The failure gives a true reason, and any member or share that it names is at fault.
 - The reported ayes and noes equal the votes recorded: those in person, and one for each proxy whose holder is in that lobby. The tally gives how many of each were by proxy. A casting vote is never added to them.
 - No member number is counted twice in the ayes, the noes, the abstentions, the participants or any base, whether in person or by proxy. So a teller who also votes is one participant. A chair who voted keeps the casting vote, though.
-- Given a roll, nobody outside it is ever counted, in person or by proxy.
+- Given a roll, a division that names any number outside it is refused, even if that number is only in an unused proxy.
+- If a division has a tally without a roll, it has the same tally with any roll that has all its numbers.
 - A question is void whenever its participants are below the floor.
 - A question that reaches the floor is void exactly when its voters in person are below the quorum and the quorum isn't presumed.
 - Neither abstaining nor proxies ever rescue a void question.
@@ -154,7 +160,7 @@ These hold in both modes, for every division, standing orders, rule and majority
 - A printed tally gives its ayes and its noes, each with any number by proxy, then any abstentions and its outcome, with the reason if it's void. It gives the ayes needed, the share and the base exactly when there's a special majority and the question isn't void. It says "on the chair's casting vote" exactly when there was one, and "(quorum presumed)" exactly when it was.
 - A tally always finishes, and doesn't panic, given enough memory.
 
-The proofs start from the division and the orders that you pass in. Unless you give the roll, any number counts as a member. Even with the roll, a proxy's holder is checked only if that number voted in person. So a mistyped holder can lose a vote without warning, and change the outcome.
+The proofs start from the division and the orders that you pass in. Unless you give the roll, any number counts as a member. Even with the roll, a number that's mistyped as another member's is taken for that member.
 
 Nothing checks that a challenge was recorded, that a proxy was really given, or that the quorum, the floor and the majority are the ones in your standing orders. So the ban doesn't stop a program from passing a quorum of 0.
 

@@ -43,8 +43,8 @@ VotedAndAbstained is Shown {
   }
 }
 
-// A voter in person or by proxy, an abstainer, a teller or the chair has this number, and the roll
-// doesn't.
+// A voter, an abstainer, a teller, the chair, or the giver or the holder of any proxy has this
+// number, and the roll doesn't.
 pub data NotOnRoll { member: Member }
 
 NotOnRoll is Shown {
@@ -383,7 +383,7 @@ fn Division.count(self) -> Count fails VotedTwice | VotedAndAbstained | NotOnRol
   var voters = @ayes + @noes + aye_givers + no_givers
   if first_repeated(voters) is some(member) { fail VotedTwice { member } }
   if first_among(voters, @abstainers) is some(member) { fail VotedAndAbstained { member } }
-  if @roll is some(roll) and first_outside(@present(), roll) is some(member) {
+  if @roll is some(roll) and first_outside(@named(), roll) is some(member) {
     fail NotOnRoll { member }
   }
 
@@ -412,6 +412,16 @@ fn Division.givers_to(self, lobby: [Member]) -> List<Member> {
 // A member who has several parts is listed for each.
 fn Division.present(self) -> List<Member> {
   @ayes + @noes + @givers_to(@ayes) + @givers_to(@noes) + @abstainers + @tellers + [@chair]
+}
+
+// Every number in the record, other than the roll. An unused proxy's are included, since a mistyped
+// holder looks just like one who didn't vote.
+fn Division.named(self) -> List<Member> {
+  claim every member: Member { result.has(member) == @names(member) }
+
+  givers = @proxies.map(proxy => proxy.giver)
+  holders = @proxies.map(proxy => proxy.holder)
+  @ayes + @noes + givers + holders + @abstainers + @tellers + [@chair]
 }
 
 fn first_among(members: [Member], others: [Member]) -> Member? {
