@@ -3,8 +3,8 @@
 set -eu
 
 package=$PWD
-project=$(mktemp -d)
-trap 'rm -rf "$project"' EXIT
+scratch=$(mktemp -d)
+trap 'rm -rf "$scratch"' EXIT
 
 fail() {
   printf '%s\n' "$@" >&2
@@ -54,8 +54,8 @@ read_example '# quorum'
 readme_ban=$(readme '/^    limits/,/^$/s/^    //p')
 name=$(readme 's|^    stet add DIR ||p')
 
-cd "$project"
-mkdir src
+mkdir -p "$scratch/plain/src"
+cd "$scratch/plain"
 grep '^stet ' "$package/package.stet" > package.stet
 echo 'fn main() {}' > src/main.stet
 stet add "$package" "$name"
