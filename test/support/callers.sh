@@ -32,6 +32,38 @@ a_library() {
   target="$1/library.stet --lib c -o tmp/library"
 }
 
+a_page() {
+  { tallying "$2" fn; echo 'view Page() { <main>{line()}</main> }'; } > "$1/src/app.stet"
+  rm -f "$1/src/app.tests"
+  target="$1"
+}
+
+# These two import the project's own package in records/, which has to have been granted the call.
+a_command_with_a_package() {
+  write_records "$2"
+  printf '%s\n' 'import records' 'fn main() { Console.print(records.line()) }' > "$1/main.stet"
+  target="$1/main.stet -o tmp/command"
+}
+
+a_library_with_a_package() {
+  write_records "$2"
+  printf '%s\n' 'import records' 'export fn line() -> Text { records.line() }' > "$1/library.stet"
+  target="$1/library.stet --lib c -o tmp/library"
+}
+
+write_records() {
+  {
+    printf '%s\n' 'pub module' "import $name"
+    tallying "$1" 'pub fn' | sed 's/-> Text {/-> Text uses quorum.Division.tally_presuming_quorum {/'
+  } > records/records.stet
+}
+
+# Adds the package in records/, and grants it the call.
+add_records() {
+  stet new records package empty
+  add_under 'folder records restricted' '  may use quorum.Division.tally_presuming_quorum'
+}
+
 # The kind of thing $1, in the folder $2, can't presume a quorum, and can count one.
 expect_banned() {
   echo "$1 in $2"
@@ -54,11 +86,21 @@ start_from() {
   stet add "$package" "$name"
 }
 
+# Adds the lines $2 to package.stet, under its line $1.
+add_under() {
+  grep -qx "$1" package.stet || fail "package.stet doesn't have: $1" "$(cat package.stet)"
+  printf '%s\n' "$2" > "$scratch/lines"
+  sed "\\|^$1\$|r $scratch/lines" package.stet > "$scratch/amended"
+  mv "$scratch/amended" package.stet
+}
+
 # Adds the lines of the ban $2 to the block whose path is $1.
 ban_in_block() {
-  grep -qx "limits $1" package.stet || fail "there's no block for $1:" "$(cat package.stet)"
-  printf '%s\n' "$2" | sed 1d > ban
-  sed "\\|^limits $1\$|r ban" package.stet > amended
-  mv amended package.stet
-  rm ban
+  add_under "limits $1" "$(printf '%s\n' "$2" | sed 1d)"
+}
+
+# Adds a block whose path is $1, with the lines of the ban $2.
+ban_in_new_block() {
+  printf '\nlimits %s\n' "$1" >> package.stet
+  ban_in_block "$1" "$2"
 }
