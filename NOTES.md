@@ -10,7 +10,7 @@ None.
 4. In any mode, a question whose voters in person, tellers and chair fall below the floor is void.
 5. Under a simple majority, a question that isn't void goes to the side with more votes. The chair's casting vote settles only a tie, by the rule that the caller names.
 6. A quorum is never presumed unless the caller asks for it and nobody has challenged it, and the result says when it was.
-7. Under any majority, a program can presume a quorum only through `tally_presuming_quorum`, which is a marked opt-out. README's ban, which assemblies have copied, covers every program and library in a project, and they can all still call `tally`.
+7. Under any majority, a program can presume a quorum only through `tally_presuming_quorum`, which is a marked opt-out. Wherever README says that a ban reaches, nothing can make that call, and everything can still call `tally`. A ban that assemblies have already copied keeps refusing all that it did.
 8. Standing orders have no default quorum or floor.
 9. Another program gets a `Tally` only by tallying a division, and can't alter it.
 10. A printed tally gives its votes and its outcome, and says whenever a side had proxy votes, there were abstentions, there was a casting vote or the quorum was presumed. If a special majority decided it, it gives the ayes needed, the share and the base.

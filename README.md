@@ -123,21 +123,34 @@ To ask the chair only when there's a tie, tally with `:no_casting_vote`, and if 
 ## Presuming a quorum
 `division.tally_presuming_quorum(orders, rule)` accepts a division with fewer voters than the quorum, and marks the tally as presumed. If someone challenges the quorum, set the division's `is_quorum_challenged`, and it's counted as usual. demo/main.stet shows both modes.
 
-A strict assembly can ban the call in its project's package.stet. Any program or library there that makes it then doesn't build.
+## Banning a presumed quorum
+A strict assembly can ban the call in its project's package.stet. Whatever the ban reaches doesn't build if it makes the call, and can still count a quorum.
 
     limits
-      nobody may use clerks/quorum.Division.tally_presuming_quorum
+      only deps/clerks.quorum may use clerks/quorum.Division.tally_presuming_quorum
 
-A block that names a path, such as `limits src/main.stet`, bans the call only there. So if your package.stet already has such blocks, add the `nobody` line to each, and give every other program and library a block too.
+deps/clerks.quorum is this package's own folder, so the line allows none of your code. This block has no path, so it reaches every command and library in the project, including later ones.
+
+### If your blocks name paths
+A project that's made from the starter for a tool or a page has a block such as `limits src/main.stet`, and can't also have one with no path. Add the `only` line to each block that you have. Follow this section too if you have to give the block above a path, as you do on adding a page.
+
+- **Later commands are reached.** In any one command's block, the line reaches all the project's commands, in src/ or outside it, unless one's own block has another `only` line for this call. In a page's or a library's block it reaches no command. So if you have none yet, write `fn main() {}` in tools/ban/main.stet, and put the line in a block `limits tools/ban`.
+- **A later library isn't reached,** and can presume a quorum until you cover it. Keep it in a folder that has no command, such as libs/, and put the line in a block `limits libs`.
+- **A later web page isn't reached** either. Put the line in the block `limits site`, which `stet new site web` writes.
+
+A package inside your project, such as `stet new records package` makes, isn't built by itself. It comes under the ban of the command or the library that imports it.
+
+## If you copied the ban that begins with `nobody`
+`nobody may use clerks/quorum.Division.tally_presuming_quorum` refuses all that it did. In a block with no path, that's every command and library. In a block with a path it misses a command that's added later, so replace it with the `only` line above.
 
 ## If you used this package before every proxy was checked against the roll
 A division that gives a roll is now refused, with `NotOnRoll`, if an unused proxy's giver or holder isn't on it. That proxy used to be ignored, so a saved division that once had a tally may now be refused. Correct the number, or take the proxy off the list. A division with no roll, or with every number on its roll, gives the same answer and line.
 
 ## If you used this package before proxies
-A division with no proxies gives the same answer and line, there are no new failures, and your ban needs no change. A pattern that lists every field of a `Division` or a `Tally` has to end with `..`. If you add a tally's `ayes` and `noes` to find how many voted in person, subtract those by proxy.
+A division with no proxies gives the same answer and line, and there are no new failures. A pattern that lists every field of a `Division` or a `Tally` has to end with `..`. If you add a tally's `ayes` and `noes` to find how many voted in person, subtract those by proxy.
 
 ## If you used this package before special majorities
-Your calls give the same answers and lines, and your ban needs no change. Two kinds of code have to change, and the compiler points out both:
+Your calls give the same answers and lines, and your ban also covers special majorities. Two kinds of code have to change, and the compiler points out both:
 - **Code that takes `VotedTwice` to be the only failure.** That's a `fails VotedTwice` list, a `catch e` that reads `e.member`, or a `match e` with no other arm. Add the other four failures, or handle them. They can't happen until you give abstainers, a roll or a special majority.
 - **A pattern that lists every field of a `Division` or a `Tally`.** End it with `..`.
 
@@ -170,8 +183,8 @@ The wording of the failures is only tested. So is speed: test/million.sh tallies
 The ban and a tally's read-only fields aren't proved. The compiler enforces them when it builds your program, and the scripts in test/ add the package to a new program to check that:
 - The examples above run, and print what their comments say.
 - The ban above refuses `tally_presuming_quorum` and allows `tally`, as does `nobody may use other opt-outs`.
-- The ban above also refuses a presumed quorum under a special majority.
-- The ban above also reaches a second command, a helper module and a library, in src/ or outside it.
+- In a block with no path, the ban and its older `nobody` form both reach a second command, a helper module and a library, in src/ or outside it. Both refuse a presumed quorum under a special majority.
+- In a project made from the starter for a tool or a page, the ban reaches later commands, in src/ or outside it. In a tool's, it misses a later library or page, and the steps above cover each. The library is built for C.
 - The program can't leave the quorum or the floor out of its orders.
 - The program can't make a `Tally` or alter one, and has no third way to tally a division.
 

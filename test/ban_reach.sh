@@ -1,14 +1,17 @@
 #!/bin/sh
-# Under README's ban, nothing that a project builds can presume a quorum, and all of it can tally.
+# Under README's ban or the copied one, in a block with no path, no command or library can presume a
+# quorum, and all of them can tally.
 . test/support/importer.sh
 . "$package/test/support/callers.sh"
 
-printf '\n%s\n' "$readme_ban" >> package.stet
-
-for folder in src src/minutes reports; do
-  for kind in a_command a_command_with_a_helper a_library; do
-    expect_banned $kind $folder
-    rm $folder/*.stet
-    echo 'fn main() {}' > src/main.stet
+unlimited=$(cat package.stet)
+for ban in "$readme_ban" "$copied_ban"; do
+  printf '%s\n\n%s\n' "$unlimited" "$ban" > package.stet
+  for folder in src src/minutes reports; do
+    for kind in a_command a_command_with_a_helper a_library; do
+      expect_banned $kind $folder
+      rm $folder/*.stet
+      echo 'fn main() {}' > src/main.stet
+    done
   done
 done

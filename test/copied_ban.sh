@@ -1,6 +1,6 @@
 #!/bin/sh
-# The ban that assemblies have already copied refuses a presumed quorum under a special majority.
-# It's written out here, since their copies don't change when README does.
+# The ban that assemblies have already copied refuses a presumed quorum under a special majority,
+# as README's does.
 . test/support/importer.sh
 
 # Prints a program that calls the method $1 with a special majority.
@@ -28,15 +28,19 @@ expect_prints \
 $(program tally_presuming_quorum)
 END
 
-cat >> package.stet <<END
-
-limits
-  nobody may use clerks/quorum.Division.tally_presuming_quorum
-END
-
-expect_refused over-limits Division.tally_presuming_quorum <<END
+unlimited=$(cat package.stet)
+for ban in "$copied_ban" "$readme_ban"; do
+  printf '%s\n\n%s\n' "$unlimited" "$ban" > package.stet
+  expect_refused over-limits Division.tally_presuming_quorum <<END
 $(program tally_presuming_quorum)
 END
-expect_prints "Ayes 6, noes 2: void, as there is no quorum" <<END
+  expect_prints "Ayes 6, noes 2: void, as there is no quorum" <<END
 $(program tally)
+END
+done
+
+# The copied ban also still holds in a block that names a path.
+printf '%s\n\n%s\n' "$unlimited" "$copied_ban" | sed 's|^limits$|& src/main.stet|' > package.stet
+expect_refused over-limits Division.tally_presuming_quorum <<END
+$(program tally_presuming_quorum)
 END

@@ -50,8 +50,18 @@ read_example() {
   example_prints=$(readme "$section"'s|^  Console.print(.*)  // ||p')
 }
 
+# Prints the limits block under README's heading $1.
+ban_under() {
+  readme "/^$1\$/,/^##/"'{/^    limits/,/^$/s/^    //p;}'
+}
+
 read_example '# quorum'
-readme_ban=$(readme '/^    limits/,/^$/s/^    //p')
+readme_ban=$(ban_under '## Banning a presumed quorum')
+
+# The ban that assemblies have already copied. Their copies don't change when README does.
+copied_ban='limits
+  nobody may use clerks/quorum.Division.tally_presuming_quorum'
+
 name=$(readme 's|^    stet add DIR ||p')
 
 mkdir -p "$scratch/plain/src"
