@@ -140,8 +140,21 @@ A project that's made from the starter for a tool or a page has a block such as 
 
 A package inside your project, such as `stet new records package` makes, isn't built by itself. It comes under the ban of the command or the library that imports it.
 
+### If the package has a second name
+The ban goes by the package's name. So it misses a copy that's added under another, as with `stet add DIR other/quorum` to keep an old version. This ban also refuses such a copy, whatever its name:
+
+    limits
+      only deps/clerks.quorum may use clerks/quorum.Division.tally_presuming_quorum
+      nobody may use other opt-outs
+
+The second line also refuses the other marked opt-outs of every package, and of Stet's own libraries, such as `system.any_path`. Stet excepts a few that ordinary programs need. To allow one that you use, name it on a line of its own, as in `only src/main may use system.any_path`.
+
+That line holds only in its own block. So if your blocks name paths, put both lines in each, and note that a later command can still use the copy. To reach later commands, repeat the first line in a command's block with the copy's name:
+
+      only deps/other.quorum may use other/quorum.Division.tally_presuming_quorum
+
 ## If you copied the ban that begins with `nobody`
-`nobody may use clerks/quorum.Division.tally_presuming_quorum` refuses all that it did. In a block with no path, that's every command and library. In a block with a path it misses a command that's added later, so replace it with the `only` line above.
+`nobody may use clerks/quorum.Division.tally_presuming_quorum` refuses all that it did. In a block with no path, that's every command and library. In a block with a path it misses a command that's added later, so replace it with the `only` line above. Either way, it misses a copy under a second name.
 
 ## If you used this package before every proxy was checked against the roll
 A division that gives a roll is now refused, with `NotOnRoll`, if an unused proxy's giver or holder isn't on it. That proxy used to be ignored, so a saved division that once had a tally may now be refused. Correct the number, or take the proxy off the list. A division with no roll, or with every number on its roll, gives the same answer and line.
@@ -185,6 +198,7 @@ The ban and a tally's read-only fields aren't proved. The compiler enforces them
 - The ban above refuses `tally_presuming_quorum` and allows `tally`, as does `nobody may use other opt-outs`.
 - In a block with no path, the ban and its older `nobody` form both reach a second command, a helper module and a library, in src/ or outside it. Both refuse a presumed quorum under a special majority.
 - In a project made from the starter for a tool or a page, the ban reaches later commands, in src/ or outside it. In a tool's, it misses a later library or page, and the steps above cover each. The library is built for C.
+- The ban for a second name refuses the call through either name, in a command, a library and a page whose block has it, and in later commands once the copy is named. It also refuses `system.any_path`, until a line allows that.
 - The program can't leave the quorum or the floor out of its orders.
 - The program can't make a `Tally` or alter one, and has no third way to tally a division.
 

@@ -6,7 +6,7 @@
 
 usual=$name
 second=other/quorum
-ban=$readme_ban
+ban=$(ban_under '### If the package has a second name')
 
 expect_banned_by_either_name() {
   for name in $usual $second; do expect_banned "$@"; done
@@ -32,7 +32,18 @@ expect_banned_by_either_name a_command src
 expect_banned_by_either_name a_library libs
 expect_banned_by_either_name a_page site
 
-# A later command is reached once the first ban is repeated with the copy's name.
-ban_in_block src/main.stet "$(printf '%s\n' "$readme_ban" | sed 's/clerks/other/g')"
+# A later command is reached once a line names the copy.
+add_under 'limits src/main.stet' "$(readme '/^      only deps.other/s/^    //p')"
 expect_banned_by_either_name a_command src/minutes
 expect_banned_by_either_name a_command reports
+
+# The ban refuses other opt-outs too, until a line allows one.
+cd "$scratch/plain"
+expect_refused over-limits system.any_path <<END
+import system
+
+fn main() { Console.print("{system.any_path("minutes")}") }
+END
+add_under limits '  only src/main may use system.any_path'
+stet build src/main.stet
+expect_banned_by_either_name a_command src
