@@ -22,6 +22,7 @@ None.
 16. Proxies need no roll. A division that has a tally without a roll has the same one with any roll that has all its numbers.
 17. A proxy vote whose giver also votes, abstains or has a second proxy vote is refused. An unused proxy is checked only against the roll.
 18. A teller or the chair may vote by proxy, and is present once.
+19. A division that leaves out the challenge is unchallenged. README's way to read a saved division refuses a name that it doesn't know.
 
 ## Other rules
 - A division that's below both the floor and the quorum is reported as below the floor.

@@ -123,6 +123,30 @@ To ask the chair only when there's a tie, tally with `:no_casting_vote`, and if 
 ## Presuming a quorum
 `division.tally_presuming_quorum(orders, rule)` accepts a division with fewer voters than the quorum, and marks the tally as presumed. If someone challenges the quorum, set the division's `is_quorum_challenged`, and it's counted as usual. demo/main.stet shows both modes.
 
+## Reading a saved division
+A division may leave out `is_quorum_challenged`, `abstainers`, `roll` and `proxies`, and is then unchallenged, or has none. So if a reader skips a misspelled name, as `json.decode` does, the tally can't know that the part was ever there. A lost challenge lets a quorum be presumed, and losing any of the others can change a result too. The same goes for a special majority that you save beside the division.
+
+Read it with `json.decode_strict`, which fails on a name that it doesn't know. `Division` has no JSON format by itself, so put it in a record of yours.
+
+```stet
+import clerks/quorum { Division, StandingOrders }
+import json { Json }
+
+data Saved is Json { division: Division }
+
+fn main() {
+  orders = StandingOrders { quorum: 20, floor: 3 }
+  saved = json.decode_strict<Saved>(
+    `{"division":{"ayes":[1,2],"noes":[3],"tellers":[],"chair":100,"is_quorum_challenged":true}}`,
+  )
+
+  tally = saved.division.tally_presuming_quorum(orders, :status_quo)
+  Console.print("{tally}")  // Ayes 2, noes 1: void, as there is no quorum
+}
+```
+
+With the last name spelled `quorum_challenged`, the reading fails, and says that `quorum_challenged isn't allowed here`. For some misspellings it gives the line and column in place of the name. With that part left out, the quorum is presumed.
+
 ## Banning a presumed quorum
 A strict assembly can ban the call in its project's package.stet. Whatever the ban reaches doesn't build if it makes the call, and can still count a quorum.
 
@@ -195,6 +219,7 @@ The wording of the failures is only tested. So is speed: test/million.sh tallies
 
 The ban and a tally's read-only fields aren't proved. The compiler enforces them when it builds your program, and the scripts in test/ add the package to a new program to check that:
 - The examples above run, and print what their comments say.
+- Reading a saved division as above refuses a misspelling of each part that may be left out.
 - The ban above refuses `tally_presuming_quorum` and allows `tally`, as does `nobody may use other opt-outs`.
 - In a block with no path, the ban and its older `nobody` form both reach a second command, a helper module and a library, in src/ or outside it. Both refuse a presumed quorum under a special majority.
 - In a project made from the starter for a tool or a page, the ban reaches later commands, in src/ or outside it. In a tool's, it misses a later library or page, and the steps above cover each. The library is built for C.

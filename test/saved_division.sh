@@ -1,20 +1,9 @@
 #!/bin/sh
-# Reading a saved division refuses a misspelled name, and accepts a part that's left out.
+# README's way to read a saved division refuses a misspelled name, and accepts a part that's left
+# out.
 . test/support/importer.sh
 
-example=$(cat <<END
-import $name { Division, StandingOrders }
-import json { Json }
-
-data Saved is Json { division: Division }
-
-fn main() {
-  text = \`{"division":{"ayes":[1,2],"noes":[3],"tellers":[],"chair":100,"is_quorum_challenged":true}}\`
-  orders = StandingOrders { quorum: 20, floor: 3 }
-  Console.print("{json.decode<Saved>(text).division.tally_presuming_quorum(orders, :status_quo)}")
-}
-END
-)
+read_example '## Reading a saved division'
 
 # Prints the example, with the JSON $1 in place of the challenge and the comma before it.
 ending_with() {
@@ -28,16 +17,16 @@ expect_prints "Ayes 2, noes 1: carried (quorum presumed)" <<END
 $(ending_with '')
 END
 
-# The reading has to fail and name $1, which is given the value $2.
+# The reading has to fail on the part $1, and point it out as $2.
 expect_unknown() {
-  ending_with ",\"$1\":$2" > src/main.stet
+  ending_with ",$1" > src/main.stet
   if printed=$(stet run 2>&1); then fail "$1 was dropped:" "$printed"; fi
-  printf '%s\n' "$printed" | grep -qF ": $1 isn't allowed here" ||
-    fail "expected $1 to be named, and found:" "$printed"
+  printf '%s\n' "$printed" | grep -qF ": $2 isn't allowed here" ||
+    fail "expected $2 to be refused, and found:" "$printed"
 }
 
 # These misspell each part that may be left out.
-expect_unknown quorum_challenged true
-expect_unknown abstainer '[4]'
-expect_unknown rol '[1,2,3,100]'
-expect_unknown proxys '[{"giver":4,"holder":3}]'
+expect_unknown '"quorum_challenged":true' quorum_challenged
+expect_unknown '"abstainer":[4]' abstainer
+expect_unknown '"rol":[1,2,3,100]' rol
+expect_unknown '"proxys":[{"giver":4,"holder":3}]' 'the name at column 63'
