@@ -93,7 +93,7 @@ Under a special majority, each proxy vote adds one to those voting. It adds one 
 
 If the holder didn't vote in person, the proxy adds nothing, so it can't be passed on. Any other proxy is its giver's vote, so the division is refused if that member also votes or abstains, or has a second proxy vote. If a giver turns up to vote, take their proxy off the list.
 
-Proxies need no roll. If you give one, the giver and the holder of every proxy have to be on it, whether or not the holder voted. Nothing else about an unused proxy is checked. The tally can't know that a number was mistyped as another member's, or of any mistyped number if there's no roll. A holder's votes may then be lost or go to the other side, without warning, and change the outcome.
+Proxies need no roll. If you give one, the giver and the holder of every proxy have to be on it, whether or not the holder voted. Nothing else about an unused proxy is checked. The tally can't know that a number was mistyped as another member's, or of any mistyped number if there's no roll. A proxy's vote may then be lost or go to the other side, without warning, and change the outcome.
 
 ## Refusals
 A call fails in these cases, even if the question would be void. Each failure prints as a sentence. If several apply, you get one of them.
@@ -159,7 +159,7 @@ deps/clerks.quorum is this package's own folder, so the line allows none of your
 A project that's made from the starter for a tool or a page has a block such as `limits src/main.stet`, and can't also have one with no path. Add the `only` line to each block that you have. Follow this section too if you have to give the block above a path, as you do on adding a page.
 
 - **Later commands are reached.** In any one command's block, the line reaches all the project's commands, in src/ or outside it, unless one's own block has another `only` line for this call. In a page's or a library's block it reaches no command. So if you have none yet, write `fn main() {}` in tools/ban/main.stet, and put the line in a block `limits tools/ban`.
-- **A later library isn't reached,** and can presume a quorum until you cover it. Keep it in a folder that has no command, such as libs/, and put the line in a block `limits libs`.
+- **A later library isn't reached,** and nor is one that has no block now. It can presume a quorum until you cover it. Keep it in a folder that has no command, such as libs/, and put the line in a block `limits libs`.
 - **A later web page isn't reached** either. Put the line in the block `limits site`, which `stet new site web` writes.
 
 A package inside your project, such as `stet new records package` makes, isn't built by itself. It comes under the ban of the command or the library that imports it.
@@ -173,7 +173,7 @@ The ban goes by the package's name. So it misses a copy that's added under anoth
 
 The second line also refuses the other marked opt-outs of every package, and of Stet's own libraries, such as `system.any_path`. Stet excepts a few that ordinary programs need. To allow one that you use, name it on a line of its own, as in `only src/main may use system.any_path`.
 
-That line holds only in its own block. So if your blocks name paths, put both lines in each, and note that a later command can still use the copy. To reach later commands, repeat the first line in a command's block with the copy's name:
+That line holds only in its own block. So if your blocks name paths, put both lines in each. A command whose block lacks them, or that has no block, can still presume a quorum through the copy. To reach every command, including later ones, repeat the first line in a command's block with the copy's name:
 
       only deps/other.quorum may use other/quorum.Division.tally_presuming_quorum
 
@@ -220,7 +220,7 @@ The wording of the failures is only tested. So is speed: test/million.sh tallies
 The ban and a tally's read-only fields aren't proved. The compiler enforces them when it builds your program, and the scripts in test/ add the package to a new program to check that:
 - The examples above run, and print what their comments say.
 - Reading a saved division as above refuses a misspelling of each part that may be left out.
-- The ban above refuses `tally_presuming_quorum` and allows `tally`, as does `nobody may use other opt-outs`.
+- The ban refuses `tally_presuming_quorum` and allows `tally`, as does `nobody may use other opt-outs`.
 - In a block with no path, the ban and its older `nobody` form both reach a second command, a helper module and a library, in src/ or outside it. Both refuse a presumed quorum under a special majority.
 - In a project made from the starter for a tool or a page, the ban reaches later commands, in src/ or outside it. In a tool's, it misses a later library or page, and the steps above cover each. The library is built for C.
 - The ban for a second name refuses the call through either name, in a command, a library and a page whose block has it, and in later commands once the copy is named. It also refuses `system.any_path`, until a line allows that.
