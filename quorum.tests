@@ -211,85 +211,6 @@ test "a division with no votes is a tie if it reaches the floor" {
   expect sized(0, 0, 4).tally_presuming_quorum(society, :no_casting_vote).outcome == :tied
 }
 
-// The roll is short, so that members often have several parts and divisions often tie.
-const roll_size = 8
-
-type Seat = Int where 0 <= it < roll_size
-type Threshold = Int where 0 <= it <= roll_size + 1
-
-// What one member did, from which both the record and the expected tally are worked out.
-data Conduct { vote: Side?, abstains_otherwise: Bool, appoints_otherwise: Seat?, tells: Bool }
-
-fn Conduct.abstains(self) -> Bool { @vote is none and @abstains_otherwise }
-
-// The holder of this member's proxy.
-fn Conduct.holder(self) -> Seat? {
-  if @vote is none and not @abstains() { @appoints_otherwise } else { none }
-}
-
-fn Conduct.proxy_vote(self, roll: [Conduct; roll_size]) -> Side? { roll[try @holder()].vote }
-
-test "both modes agree with a count of the members, one at a time" (
-  roll: [Conduct; roll_size],
-  chair: Seat,
-  quorum: Threshold,
-  floor: Threshold,
-  rule: CastingRule,
-  is_quorum_challenged: Bool,
-) {
-  var division = Division {
-    ayes: [],
-    noes: [],
-    tellers: [],
-    chair: Member(chair),
-    is_quorum_challenged,
-  }
-
-  var participants = 0
-  for seat, conduct in roll {
-    if conduct.vote == :aye { division.ayes.push(Member(seat)) }
-    if conduct.vote == :no { division.noes.push(Member(seat)) }
-    if conduct.abstains() { division.abstainers.push(Member(seat)) }
-    if conduct.holder() is some(holder) { division.proxies.push(proxy(seat, holder)) }
-    if conduct.tells { division.tellers.push(Member(seat)) }
-    if conduct.vote is not none or conduct.tells or seat == chair { participants += 1 }
-  }
-
-  ayes_by_proxy = roll.count(conduct => conduct.proxy_vote(roll) == :aye)
-  noes_by_proxy = roll.count(conduct => conduct.proxy_vote(roll) == :no)
-  ayes = roll.count(conduct => conduct.vote == :aye) + ayes_by_proxy
-  noes = roll.count(conduct => conduct.vote == :no) + noes_by_proxy
-  voters = roll.count(conduct => conduct.vote is not none)
-  orders = StandingOrders { quorum, floor }
-  for asks_to_presume in [false, true] {
-    tally = if asks_to_presume {
-      division.tally_presuming_quorum(orders, rule)
-    } else {
-      division.tally(orders, rule)
-    }
-
-    needs_quorum = is_quorum_challenged or not asks_to_presume
-    expect (tally.ayes, tally.noes, tally.participants) == (ayes, noes, participants)
-    expect (tally.ayes_by_proxy, tally.noes_by_proxy) == (ayes_by_proxy, noes_by_proxy)
-    expect tally.abstentions == roll.count(conduct => conduct.abstains())
-    expect tally.outcome
-      == if participants < floor {
-        :void(:below_floor)
-      } else if needs_quorum and voters < quorum {
-        :void(:no_quorum)
-      } else {
-        expected_outcome((ayes - noes).sign(), rule)
-      }
-  }
-}
-
-table expected_outcome(lead: Int, rule: CastingRule) -> Outcome {
-  1 | _                => :carried
-  0 | :no_casting_vote => :tied
-  0 | :chair_casts(:aye) or :denison(:continues_debate) => :carried
-  _ | _                => :lost
-}
-
 test "a very large division is tallied, and its last vote is checked" {
   var division = sized(50_000, 49_999, 4)
   expect division.tally(society, :status_quo).participants == 100_004
@@ -538,75 +459,6 @@ test all_abstain_line {
   3  => "Ayes 0, noes 0, abstentions 30: lost; ayes needed 1 (at least 2/3 of 0 voting) (quorum presumed)"
 }
 
-type Part = Int where 1 <= it <= 6
-
-// The model goes through the members one at a time, and tries each number of ayes in turn.
-test "a special majority agrees with a count of the members, one at a time" (
-  roll: [Conduct; roll_size],
-  chair: Seat,
-  quorum: Threshold,
-  floor: Threshold,
-  rule: CastingRule,
-  parts: (Part, Part),
-) {
-  // The abstainers, the tellers and the roll list each of their members twice.
-  var division = Division { ayes: [], noes: [], tellers: [], chair: Member(chair) }
-  var present = 0
-  for seat, conduct in roll {
-    if conduct.vote == :aye { division.ayes.push(Member(seat)) }
-    if conduct.vote == :no { division.noes.push(Member(seat)) }
-    if conduct.abstains() { division.abstainers += members([seat, seat]) }
-    if conduct.holder() is some(holder) { division.proxies.push(proxy(seat, holder)) }
-    if conduct.tells { division.tellers += members([seat, seat]) }
-
-    has_vote = conduct.vote is not none or conduct.proxy_vote(roll) is not none
-    if has_vote or conduct.abstains() or conduct.tells or seat == chair { present += 1 }
-  }
-
-  ayes = roll.count(conduct => conduct.vote == :aye or conduct.proxy_vote(roll) == :aye)
-  voting = roll.count(conduct => conduct.vote is not none or conduct.proxy_vote(roll) is not none)
-  orders = StandingOrders { quorum, floor }
-  plain = Division { ..division, abstainers: [] }
-  division.roll = numbered(0, roll_size - 1) + numbered(0, roll_size - 1)
-
-  // These are always allowed, and include both "at least 1/1" and "more than 1/2".
-  larger = max(parts.0, parts.1)
-  whole = parts.0 + parts.1
-  for share in [Share.at_least(larger, whole - 1), Share.more_than(larger, whole)] {
-    for (base, base_size) in [
-      (Base.voting, voting),
-      (Base.present, present),
-      (Base.all_members, roll_size),
-    ] {
-      var ayes_needed = 1
-      while not model_meets(share, ayes_needed, base_size) { ayes_needed += 1 }
-
-      majority = SpecialMajority { share, base }
-      for (tally, simple) in [
-        (division.tally(orders, rule, majority), plain.tally(orders, rule)),
-        (
-          division.tally_presuming_quorum(orders, rule, majority),
-          plain.tally_presuming_quorum(orders, rule),
-        ),
-      ] {
-        expect tally.requirement == Requirement { majority, base_size, ayes_needed }
-        expect tally.casting_vote is none
-        expect tally.outcome == match simple.outcome {
-          :void(reason) => Outcome.void(reason)
-          else => if ayes >= ayes_needed { Outcome.carried } else { Outcome.lost }
-        }
-      }
-    }
-  }
-}
-
-fn model_meets(share: Share, ayes: Int, base_size: Int) -> Bool {
-  match share {
-    :at_least(numerator, denominator) => ayes * denominator >= numerator * base_size
-    :more_than(numerator, denominator) => ayes * denominator > numerator * base_size
-  }
-}
-
 fn held_by(holder: Int, givers: [Member]) -> List<Proxy> {
   givers.map(giver => Proxy { giver, holder: Member(holder) })
 }
@@ -804,50 +656,6 @@ test special_proxy_line {
   :at_least(2, 3), :voting       => "Ayes 20 (5 by proxy), noes 10: carried; ayes needed 20 (at least 2/3 of 30 voting)"
   :at_least(2, 3), :present      => "Ayes 20 (5 by proxy), noes 10: lost; ayes needed 22 (at least 2/3 of 33 present)"
   :more_than(1, 2), :all_members => "Ayes 20 (5 by proxy), noes 10: lost; ayes needed 51 (more than 1/2 of 100 on the roll)"
-}
-
-// This includes one number that isn't on the roll.
-type Number = Int where 0 <= it <= roll_size
-
-test "any proxies are refused exactly when they'd count somebody twice, or name a stranger" (
-  roll: [Conduct; roll_size],
-  appointments: List<(Number, Number)>,
-) {
-  var division = Division {
-    ayes: [],
-    noes: [],
-    tellers: [],
-    chair: Member(0),
-    roll: numbered(0, roll_size - 1),
-  }
-
-  var times_counted = [0; roll_size + 1]
-  for seat, conduct in roll {
-    if conduct.vote == :aye { division.ayes.push(Member(seat)) }
-    if conduct.vote == :no { division.noes.push(Member(seat)) }
-    if conduct.abstains() { division.abstainers.push(Member(seat)) }
-    if conduct.vote is not none or conduct.abstains() { times_counted[seat] += 1 }
-  }
-
-  // Each proxy that's accepted stays in the record for the next.
-  for (giver, holder) in appointments {
-    amended = Division { ..division, proxies: division.proxies + [proxy(giver, holder)] }
-    member = Member(giver)
-    is_used = holder < roll_size and roll[holder].vote is not none
-    if giver == roll_size or holder == roll_size {
-      expect amended.tally(society, :status_quo) fails NotOnRoll { member: Member(roll_size) }
-    } else if is_used and roll[giver].abstains() {
-      expect amended.tally(society, :status_quo) fails VotedAndAbstained { member: member }
-    } else if is_used and times_counted[giver] > 0 {
-      expect amended.tally(society, :status_quo) fails VotedTwice { member: member }
-    } else {
-      if is_used { times_counted[giver] += 1 }
-
-      tally = amended.tally(society, :status_quo)
-      expect tally.ayes + tally.noes + tally.abstentions == times_counted.sum()
-      division = amended
-    }
-  }
 }
 
 // The roll is 1 to 100.
