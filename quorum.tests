@@ -1,17 +1,53 @@
-fn members(numbers: [Int]) -> List<Member> { numbers.map(number => Member(number)) }
-
-// Member 100 is in the chair.
-fn recorded(ayes: [Int], noes: [Int], tellers: [Int] = []) -> Division {
+// The ayes are numbered from 1, and the noes follow them. Any other part can be given by its label.
+fn sitting(
+  ayes: Size,
+  noes: Size,
+  tellers: [Member] = [Member(91), Member(92)],
+  chair: Member = Member(100),
+  is_quorum_challenged: Bool = false,
+  abstainers: [Member] = [],
+  roll: List<Member>? = none,
+  proxies: [Proxy] = [],
+) -> Division {
   Division {
-    ayes: members(ayes),
-    noes: members(noes),
-    tellers: members(tellers),
-    chair: Member(100),
+    ayes: numbered(1, ayes),
+    noes: numbered(ayes + 1, ayes + noes),
+    tellers,
+    chair,
+    is_quorum_challenged,
+    abstainers,
+    roll,
+    proxies,
   }
 }
 
+const society = StandingOrders { quorum: 6, floor: 5 }
+const assembly = StandingOrders { quorum: 20, floor: 10 }
+const everyone = numbered(1, 100)
+
+fn members(numbers: [Int]) -> List<Member> { numbers.map(number => Member(number)) }
+
+fn numbered(first: Int, last: Int) -> List<Member> {
+  List.filled_by(last - first + 1, at => Member(first + at))
+}
+
+fn proxy(giver: Int, holder: Int) -> Proxy {
+  Proxy { giver: Member(giver), holder: Member(holder) }
+}
+
+fn held_by(holder: Int, givers: [Member]) -> List<Proxy> {
+  givers.map(giver => Proxy { giver, holder: Member(holder) })
+}
+
+fn of_voting(share: Share) -> SpecialMajority { SpecialMajority { share, base: :voting } }
+
+// A test that calls this runs once for each rule.
+fn any_rule() -> CastingRule {
+  each(:chair_casts(each(Side.all)), :status_quo, :denison(each(Effect.all)), :no_casting_vote)
+}
+
 test "the voters, the tellers and the chair are all participants" {
-  expect recorded([1, 2, 3], [4], [5, 6]).count() == Count {
+  expect sitting(3, 1).count() == Count {
     ayes: 3,
     noes: 1,
     ayes_by_proxy: 0,
@@ -20,7 +56,7 @@ test "the voters, the tellers and the chair are all participants" {
     participants: 7,
   }
 
-  expect recorded([], []).count() == Count {
+  expect sitting(0, 0, tellers: []).count() == Count {
     ayes: 0,
     noes: 0,
     ayes_by_proxy: 0,
@@ -31,7 +67,7 @@ test "the voters, the tellers and the chair are all participants" {
 }
 
 test "a member who has several parts in a division is one participant" {
-  division = recorded([1, 100], [2], [1, 2, 3, 3, 100])
+  division = sitting(2, 1, tellers: members([1, 3, 4, 4, 2]), chair: Member(2))
   expect division.count() == Count {
     ayes: 2,
     noes: 1,
@@ -43,26 +79,15 @@ test "a member who has several parts in a division is one participant" {
 }
 
 test "a member who is recorded as voting twice is named" {
-  division = each(recorded([7, 1, 7], [2]), recorded([1], [7, 2, 7]), recorded([1, 7], [7, 2]))
+  (ayes, noes): (List<Int>, List<Int>) = each(([7, 1, 7], [2]), ([1], [7, 2, 7]), ([1, 7], [7, 2]))
+  division = Division { ..sitting(0, 0), ayes: members(ayes), noes: members(noes) }
   expect division.count() fails VotedTwice { member: Member(7) }
 }
 
 expect "{VotedTwice { member: Member(7) }}" == "member 7 is recorded as voting more than once"
 
-// A division in which no member has two parts.
-fn sized(ayes: Size, noes: Size, tellers: Size) -> Division {
-  Division {
-    ayes: List.filled_by(ayes, at => Member(at)),
-    noes: List.filled_by(noes, at => Member(ayes + at)),
-    tellers: List.filled_by(tellers, at => Member(ayes + noes + at)),
-    chair: Member(-1),
-  }
-}
-
-const society = StandingOrders { quorum: 6, floor: 5 }
-
 test "a quorate division goes to the side with more votes" {
-  expect sized(4, 2, 2).tally(society, :no_casting_vote) == Tally {
+  expect sitting(4, 2).tally(society, :no_casting_vote) == Tally {
     outcome: :carried,
     ayes: 4,
     noes: 2,
@@ -75,26 +100,26 @@ test "a quorate division goes to the side with more votes" {
     requirement: none,
   }
 
-  expect sized(2, 4, 2).tally(society, :no_casting_vote).outcome == :lost
-  expect sized(3, 3, 2).tally(society, :no_casting_vote).outcome == :tied
+  expect sitting(2, 4).tally(society, :no_casting_vote).outcome == :lost
+  expect sitting(3, 3).tally(society, :no_casting_vote).outcome == :tied
 }
 
 test "tellers and the chair don't make up a quorum unless they vote" {
-  expect recorded([1, 2, 3, 4], [5], [6, 7]).tally(society, :no_casting_vote).outcome
-    == :void(:no_quorum)
-  expect recorded([1, 2, 3, 4], [5, 6], [6, 7]).tally(society, :no_casting_vote).outcome == :carried
-  expect recorded([1, 2, 3, 4], [5, 100], [6, 7]).tally(society, :no_casting_vote).outcome
+  expect sitting(4, 1).tally(society, :no_casting_vote).outcome == :void(:no_quorum)
+  expect sitting(4, 2, tellers: members([6, 7])).tally(society, :no_casting_vote).outcome
     == :carried
+  expect sitting(4, 2, chair: Member(6)).tally(society, :no_casting_vote).outcome == :carried
 }
 
 test "a quorate division is still void below the floor" {
   orders = StandingOrders { quorum: 30, floor: 40 }
-  expect sized(20, 15, 4).tally(orders, :no_casting_vote).outcome == :carried
-  expect sized(20, 14, 4).tally(orders, :no_casting_vote).outcome == :void(:below_floor)
+  tellers = numbered(91, 94)
+  expect sitting(20, 15, tellers).tally(orders, :no_casting_vote).outcome == :carried
+  expect sitting(20, 14, tellers).tally(orders, :no_casting_vote).outcome == :void(:below_floor)
 }
 
 test "a void division still reports its votes" {
-  expect sized(2, 1, 0).tally(society, :no_casting_vote) == Tally {
+  expect sitting(2, 1, tellers: []).tally(society, :no_casting_vote) == Tally {
     outcome: :void(:below_floor),
     ayes: 2,
     noes: 1,
@@ -109,18 +134,13 @@ test "a void division still reports its votes" {
 }
 
 test "a repeated vote is refused, and doesn't make up a quorum" {
-  expect recorded([1, 2, 3, 4, 5], [5]).tally(society, :no_casting_vote) fails VotedTwice {
-    member: Member(5),
-  }
-}
-
-fn any_rule() -> CastingRule {
-  each(:chair_casts(each(Side.all)), :status_quo, :denison(each(Effect.all)), :no_casting_vote)
+  division = Division { ..sitting(5, 0), noes: [Member(5)] }
+  expect division.tally(society, :no_casting_vote) fails VotedTwice { member: Member(5) }
 }
 
 test "a casting vote for the question carries a tie, and isn't added to the ayes" {
   rule: CastingRule = each(:chair_casts(:aye), :denison(:continues_debate))
-  expect sized(3, 3, 2).tally(society, rule) == Tally {
+  expect sitting(3, 3).tally(society, rule) == Tally {
     outcome: :carried,
     ayes: 3,
     noes: 3,
@@ -143,7 +163,7 @@ test "a casting vote against the question loses a tie, and isn't added to the no
     :denison(:decides_finally),
   )
 
-  expect sized(3, 3, 2).tally(society, rule) == Tally {
+  expect sitting(3, 3).tally(society, rule) == Tally {
     outcome: :lost,
     ayes: 3,
     noes: 3,
@@ -158,17 +178,17 @@ test "a casting vote against the question loses a tie, and isn't added to the no
 }
 
 test "the chair has no casting vote when one side leads, even by one" {
-  tally = sized(4, 3, 2).tally(society, any_rule())
+  tally = sitting(4, 3).tally(society, any_rule())
   expect tally.outcome == :carried and tally.casting_vote is none
 }
 
 test "a casting vote doesn't make up a quorum" {
-  tally = sized(3, 3, 2).tally(StandingOrders { quorum: 7, floor: 5 }, any_rule())
+  tally = sitting(3, 3).tally(StandingOrders { quorum: 7, floor: 5 }, any_rule())
   expect tally.outcome == :void(:no_quorum) and tally.casting_vote is none
 }
 
 test "a chair who has voted still has the casting vote" {
-  expect recorded([1, 2, 100], [3, 4, 5]).tally(society, :chair_casts(:aye)) == Tally {
+  expect sitting(3, 3, tellers: [], chair: Member(3)).tally(society, :chair_casts(:aye)) == Tally {
     outcome: :carried,
     ayes: 3,
     noes: 3,
@@ -183,60 +203,62 @@ test "a chair who has voted still has the casting vote" {
 }
 
 test "a presumed quorum accepts fewer votes, and the tally says so" {
-  division = sized(2, 1, 2)
+  division = sitting(2, 1)
   expect division.tally(society, :status_quo).outcome == :void(:no_quorum)
   tally = division.tally_presuming_quorum(society, :status_quo)
   expect tally.outcome == :carried and tally.is_quorum_presumed
 }
 
 test "a presumed quorum stops at the floor" {
-  expect sized(2, 0, 2).tally_presuming_quorum(society, any_rule()).outcome == :carried
-  expect sized(1, 0, 2).tally_presuming_quorum(society, :status_quo).outcome == :void(:below_floor)
+  expect sitting(2, 0).tally_presuming_quorum(society, any_rule()).outcome == :carried
+  expect sitting(1, 0).tally_presuming_quorum(society, :status_quo).outcome == :void(:below_floor)
 }
 
 test "voters who also tell don't lift a division to the floor" {
-  tally = recorded([1, 2], [3], [1, 3]).tally_presuming_quorum(society, :status_quo)
+  division = sitting(2, 1, tellers: members([1, 3]))
+  tally = division.tally_presuming_quorum(society, :status_quo)
   expect tally.outcome == :void(:below_floor) and tally.participants == 4
 }
 
 test "a quorum that's challenged is counted" {
-  division = Division { ..sized(each(4, 5), 1, 2), is_quorum_challenged: true }
+  division = sitting(each(4, 5), 1, is_quorum_challenged: true)
   tally = division.tally_presuming_quorum(society, :status_quo)
   expect tally.outcome == if tally.ayes == 5 { :carried } else { :void(:no_quorum) }
   expect not tally.is_quorum_presumed
 }
 
 test "a division with no votes is a tie if it reaches the floor" {
-  expect sized(0, 0, 4).tally_presuming_quorum(society, :chair_casts(:aye)).outcome == :carried
-  expect sized(0, 0, 4).tally_presuming_quorum(society, :no_casting_vote).outcome == :tied
+  division = sitting(0, 0, tellers: numbered(91, 94))
+  expect division.tally_presuming_quorum(society, :chair_casts(:aye)).outcome == :carried
+  expect division.tally_presuming_quorum(society, :no_casting_vote).outcome == :tied
 }
 
 test "a very large division is tallied, and its last vote is checked" {
-  var division = sized(50_000, 49_999, 4)
+  var division = sitting(50_000, 49_999, tellers: numbered(100_000, 100_003), chair: Member(0))
   expect division.tally(society, :status_quo).participants == 100_004
-  division.noes.push(Member(0))
+  division.noes.push(Member(1))
   expect division.tally_presuming_quorum(society, :status_quo) fails VotedTwice {
-    member: Member(0),
+    member: Member(1),
   }
 }
 
 test "a tally reads as a line for the minutes" {
-  expect "{sized(4, 2, 2).tally(society, :status_quo)}" == "Ayes 4, noes 2: carried"
-  expect "{sized(2, 4, 2).tally(society, :status_quo)}" == "Ayes 2, noes 4: lost"
-  expect "{sized(3, 3, 2).tally(society, :no_casting_vote)}" == "Ayes 3, noes 3: tied"
-  expect "{sized(2, 1, 2).tally(society, :status_quo)}"
+  expect "{sitting(4, 2).tally(society, :status_quo)}" == "Ayes 4, noes 2: carried"
+  expect "{sitting(2, 4).tally(society, :status_quo)}" == "Ayes 2, noes 4: lost"
+  expect "{sitting(3, 3).tally(society, :no_casting_vote)}" == "Ayes 3, noes 3: tied"
+  expect "{sitting(2, 1).tally(society, :status_quo)}"
     == "Ayes 2, noes 1: void, as there is no quorum"
-  expect "{sized(1, 0, 2).tally(society, :status_quo)}"
+  expect "{sitting(1, 0).tally(society, :status_quo)}"
     == "Ayes 1, noes 0: void, as voters, tellers and chair are below the floor"
 }
 
 test "the minutes record a casting vote and a presumed quorum" {
-  expect "{sized(1, 1, 2).tally_presuming_quorum(society, :status_quo)}"
+  expect "{sitting(1, 1).tally_presuming_quorum(society, :status_quo)}"
     == "Ayes 1, noes 1: lost on the chair's casting vote (quorum presumed)"
 }
 
 test "a tie under a counted quorum is minuted with its casting vote" {
-  division = sized(3, 3, 2)
+  division = sitting(3, 3)
   expect "{division.tally(society, :chair_casts(:aye))}"
     == "Ayes 3, noes 3: carried on the chair's casting vote"
   expect "{division.tally(society, :chair_casts(:no))}"
@@ -244,7 +266,7 @@ test "a tie under a counted quorum is minuted with its casting vote" {
 }
 
 fn presumed_line(ayes: Size, noes: Size, rule: CastingRule) -> Text {
-  "{sized(ayes, noes, 2).tally_presuming_quorum(society, rule)}"
+  "{sitting(ayes, noes).tally_presuming_quorum(society, rule)}"
 }
 
 test presumed_line {
@@ -256,45 +278,30 @@ test presumed_line {
   1200, 34, :status_quo    => "Ayes 1200, noes 34: carried (quorum presumed)"
 }
 
-fn numbered(first: Int, last: Int) -> List<Member> {
-  List.filled_by(last - first + 1, at => Member(first + at))
-}
-
-const assembly = StandingOrders { quorum: 20, floor: 10 }
-
-// The ayes are numbered from 1, and the noes follow them. Members 91 and 92 tell.
-fn sitting(ayes: Size, noes: Size, abstainers: [Member] = []) -> Division {
-  Division {
-    ayes: numbered(1, ayes),
-    noes: numbered(ayes + 1, ayes + noes),
-    tellers: members([91, 92]),
-    chair: Member(100),
-    abstainers,
-  }
-}
-
 test "abstainers are minuted once each, and may include a teller" {
-  tally = sitting(40, 20, numbered(61, 65) + members([65, 91])).tally(assembly, :chair_casts(:aye))
+  tally = sitting(40, 20, abstainers: numbered(61, 65) + members([65, 91]))
+    .tally(assembly, :chair_casts(:aye))
   expect (tally.abstentions, tally.participants) == (6, 63)
   expect "{tally}" == "Ayes 40, noes 20, abstentions 6: carried"
 }
 
 test "abstainers make up neither the quorum nor the floor" {
   abstainers = numbered(31, 80)
-  expect "{sitting(19, 0, abstainers).tally(assembly, :status_quo)}"
+  expect "{sitting(19, 0, abstainers: abstainers).tally(assembly, :status_quo)}"
     == "Ayes 19, noes 0, abstentions 50: void, as there is no quorum"
-  expect sitting(6, 0, abstainers).tally_presuming_quorum(assembly, :status_quo).outcome
+  expect sitting(6, 0, abstainers: abstainers).tally_presuming_quorum(assembly, :status_quo).outcome
     == :void(:below_floor)
 }
 
 test "a chair who abstains still counts toward the floor, and has the casting vote" {
-  tally = sitting(10, 10, [Member(100)]).tally(assembly, :chair_casts(:aye))
+  tally = sitting(10, 10, abstainers: [Member(100)]).tally(assembly, :chair_casts(:aye))
   expect tally.participants == 23
   expect "{tally}" == "Ayes 10, noes 10, abstentions 1: carried on the chair's casting vote"
 }
 
 test "a member who both votes and abstains is named, even if the question would be void" {
-  division = each(sitting(30, 0, [Member(5)]), sitting(2, 3, members([6, 5])))
+  division =
+    each(sitting(30, 0, abstainers: [Member(5)]), sitting(2, 3, abstainers: members([6, 5])))
   expect division.tally(assembly, :chair_casts(:aye)) fails VotedAndAbstained { member: Member(5) }
   expect division.tally_presuming_quorum(assembly, :chair_casts(:aye)) fails VotedAndAbstained {
     member: Member(5),
@@ -305,37 +312,35 @@ expect "{VotedAndAbstained { member: Member(5) }}"
   == "member 5 is recorded as both voting and abstaining"
 
 test "a roll that has everyone changes nothing" {
-  division = sitting(40, 20, numbered(61, 65))
-  enrolled = Division { ..division, roll: numbered(1, 100) + [Member(7)] }
+  division = sitting(40, 20, abstainers: numbered(61, 65))
+  enrolled = Division { ..division, roll: everyone + [Member(7)] }
   expect enrolled.tally(assembly, :status_quo) == division.tally(assembly, :status_quo)
 }
 
 test "a mistyped vote is named, and the question isn't reported as void" {
-  division = Division { ..sitting(0, 0), ayes: members([11, 12, 1300]), roll: numbered(1, 100) }
+  division = Division { ..sitting(0, 0, roll: everyone), ayes: members([11, 12, 1300]) }
   expect division.tally(assembly, :chair_casts(:aye)) fails NotOnRoll { member: Member(1300) }
 }
 
 test "the chair has to be on the roll" {
-  division = Division { ..sitting(30, 0), roll: numbered(1, 99) }
+  division = sitting(30, 0, roll: numbered(1, 99))
   expect division.tally(assembly, :chair_casts(:aye)) fails NotOnRoll { member: Member(100) }
 }
 
 test "an aye, a no, an abstainer or a teller who isn't on the roll is named in both modes" {
   stranger = Member(each(1, 30, 61, 92))
-  roll = numbered(1, 100).filter(member => member != stranger)
-  division = Division { ..sitting(20, 10, [Member(61)]), roll }
+  roll = everyone.filter(member => member != stranger)
+  division = sitting(20, 10, abstainers: [Member(61)], roll: roll)
   expect division.tally(assembly, :status_quo) fails NotOnRoll { member: stranger }
   expect division.tally_presuming_quorum(assembly, :status_quo) fails NotOnRoll { member: stranger }
 }
 
 test "an empty roll is still a roll" {
-  division = Division { ..recorded([], []), roll: List<Member>() }
+  division = sitting(0, 0, tellers: [], roll: List<Member>())
   expect division.tally(assembly, :status_quo) fails NotOnRoll { member: Member(100) }
 }
 
 expect "{NotOnRoll { member: Member(1300) }}" == "number 1300 is not on the roll"
-
-fn of_voting(share: Share) -> SpecialMajority { SpecialMajority { share, base: :voting } }
 
 fn ayes_needed(share: Share, base_size: Size) -> Size { share.ayes_needed(base_size) }
 
@@ -361,7 +366,7 @@ test "a special majority is never tied, and has no casting vote under any rule" 
 
 test "a void tally still gives its base and the ayes needed" {
   majority = of_voting(:at_least(75, 100))
-  division = Division { ..sitting(6, 2, numbered(9, 40)), is_quorum_challenged: true }
+  division = sitting(6, 2, is_quorum_challenged: true, abstainers: numbered(9, 40))
   tally = division.tally_presuming_quorum(assembly, :chair_casts(:aye), majority)
   expect tally.outcome == :void(:no_quorum)
   expect tally.requirement == Requirement { majority, base_size: 8, ayes_needed: 6 }
@@ -423,7 +428,7 @@ test special_line {
 }
 
 test "those present include the abstainers, the tellers and the chair, each once" {
-  division = sitting(40, 20, numbered(61, 65) + members([65, 91]))
+  division = sitting(40, 20, abstainers: numbered(61, 65) + members([65, 91]))
   majority = SpecialMajority { share: :at_least(2, 3), base: :present }
   tally = division.tally(assembly, :chair_casts(:aye), majority)
   expect tally.participants == 63
@@ -432,7 +437,7 @@ test "those present include the abstainers, the tellers and the chair, each once
 }
 
 fn all_members_line(ayes: Size, noes: Size) -> Text {
-  division = Division { ..sitting(ayes, noes), roll: numbered(1, 100) + [Member(7)] }
+  division = sitting(ayes, noes, roll: everyone + [Member(7)])
   majority = SpecialMajority { share: :more_than(1, 2), base: :all_members }
   "{division.tally(assembly, :chair_casts(:aye), majority)}"
 }
@@ -449,7 +454,7 @@ test "a share is printed as given, and a presumed quorum is marked last" {
 }
 
 fn all_abstain_line(floor: Size) -> Text {
-  division = sitting(0, 0, numbered(1, 30))
+  division = sitting(0, 0, abstainers: numbered(1, 30))
   orders = StandingOrders { ..assembly, floor }
   "{division.tally_presuming_quorum(orders, :chair_casts(:aye), of_voting(:at_least(2, 3)))}"
 }
@@ -459,16 +464,8 @@ test all_abstain_line {
   3  => "Ayes 0, noes 0, abstentions 30: lost; ayes needed 1 (at least 2/3 of 0 voting) (quorum presumed)"
 }
 
-fn held_by(holder: Int, givers: [Member]) -> List<Proxy> {
-  givers.map(giver => Proxy { giver, holder: Member(holder) })
-}
-
-fn proxy(giver: Int, holder: Int) -> Proxy {
-  Proxy { giver: Member(giver), holder: Member(holder) }
-}
-
 test "proxy votes are among the ayes, decide the question and add no participants" {
-  division = Division { ..sitting(10, 12), proxies: held_by(1, numbered(31, 33)) }
+  division = sitting(10, 12, proxies: held_by(1, numbered(31, 33)))
   expect division.tally(assembly, :chair_casts(:aye)) == Tally {
     outcome: :carried,
     ayes: 13,
@@ -484,7 +481,7 @@ test "proxy votes are among the ayes, decide the question and add no participant
 }
 
 test "proxy votes can make a tie, which the chair settles" {
-  division = Division { ..sitting(10, 12), proxies: held_by(1, numbered(31, 33)) + [proxy(34, 11)] }
+  division = sitting(10, 12, proxies: held_by(1, numbered(31, 33)) + [proxy(34, 11)])
   tally = division.tally(assembly, :chair_casts(:aye))
   expect (tally.ayes, tally.ayes_by_proxy, tally.noes, tally.noes_by_proxy) == (13, 3, 13, 1)
   expect tally.outcome == :carried and tally.casting_vote == :aye
@@ -492,10 +489,13 @@ test "proxy votes can make a tie, which the chair settles" {
 
 // The holders are an abstainer, an absent member, a teller, an aye and a member who voted by proxy.
 fn mostly_unused_proxies() -> Division {
-  Division {
-    ..sitting(10, 12, [Member(23)]),
-    proxies: [proxy(31, 23), proxy(32, 50), proxy(33, 91), proxy(34, 1), proxy(35, 34)],
-  }
+  sitting(10, 12, abstainers: [Member(23)], proxies: [
+    proxy(31, 23),
+    proxy(32, 50),
+    proxy(33, 91),
+    proxy(34, 1),
+    proxy(35, 34),
+  ])
 }
 
 test "a proxy counts only if its holder voted in person, so it can't be passed on" {
@@ -506,14 +506,14 @@ test "a proxy counts only if its holder voted in person, so it can't be passed o
 }
 
 test "a casting vote carries none of the chair's proxies" {
-  division = Division { ..sitting(10, 10), proxies: held_by(100, numbered(31, 33)) }
+  division = sitting(10, 10, proxies: held_by(100, numbered(31, 33)))
   expect division.tally(assembly, :chair_casts(:aye))
     == sitting(10, 10).tally(assembly, :chair_casts(:aye))
 }
 
 test "proxy votes on either side don't make up a quorum, and a void tally still gives them" {
   proxies = held_by(1, numbered(31, 60)) + held_by(13, numbered(61, 80))
-  division = Division { ..sitting(12, 7), proxies, is_quorum_challenged: true }
+  division = sitting(12, 7, is_quorum_challenged: true, proxies: proxies)
   tally = division.tally(assembly, :chair_casts(:aye))
   expect tally.outcome == :void(:no_quorum)
   expect (tally.ayes, tally.ayes_by_proxy, tally.noes, tally.noes_by_proxy) == (42, 30, 27, 20)
@@ -521,7 +521,7 @@ test "proxy votes on either side don't make up a quorum, and a void tally still 
 }
 
 test "three voters who hold thirty proxies don't reach the floor" {
-  division = Division { ..sitting(3, 0), proxies: held_by(1, numbered(31, 60)) }
+  division = sitting(3, 0, proxies: held_by(1, numbered(31, 60)))
   tally = division.tally_presuming_quorum(assembly, :chair_casts(:aye))
   expect tally.outcome == :void(:below_floor) and tally.participants == 6
   expect "{tally}"
@@ -539,13 +539,13 @@ test "a proxy that would give its giver a second vote is refused, even if the qu
   )
 
   giver = Member(number)
-  division = Division { ..sitting(1, each(1, 30)), proxies }
+  division = sitting(1, each(1, 30), proxies: proxies)
   expect division.tally(assembly, :status_quo) fails VotedTwice { member: giver }
   expect division.tally_presuming_quorum(assembly, :status_quo) fails VotedTwice { member: giver }
 }
 
 test "a member who abstains and votes by proxy is named" {
-  division = Division { ..sitting(10, 12, [Member(31)]), proxies: [proxy(31, each(1, 11))] }
+  division = sitting(10, 12, abstainers: [Member(31)], proxies: [proxy(31, each(1, 11))])
   expect division.tally(assembly, :status_quo) fails VotedAndAbstained { member: Member(31) }
   expect division.tally_presuming_quorum(assembly, :status_quo) fails VotedAndAbstained {
     member: Member(31),
@@ -553,11 +553,7 @@ test "a member who abstains and votes by proxy is named" {
 }
 
 test "the giver of a proxy vote has to be on the roll" {
-  division = Division {
-    ..sitting(10, 12),
-    proxies: [proxy(310, each(1, 11))],
-    roll: numbered(1, 100),
-  }
+  division = sitting(10, 12, roll: everyone, proxies: [proxy(310, each(1, 11))])
 
   expect division.tally(assembly, :status_quo) fails NotOnRoll { member: Member(310) }
   expect division.tally_presuming_quorum(assembly, :status_quo) fails NotOnRoll {
@@ -566,11 +562,13 @@ test "the giver of a proxy vote has to be on the roll" {
 }
 
 test "a proxy whose holder didn't vote changes nothing, whoever gave it" {
-  division = Division {
-    ..sitting(10, 12, [Member(23)]),
+  division = sitting(
+    10,
+    12,
+    abstainers: [Member(23)],
+    roll: everyone + members([310, 500]),
     proxies: [proxy(31, 1)],
-    roll: numbered(1, 100) + members([310, 500]),
-  }
+  )
 
   unused = proxy(each(1, 23, 31, 50, 91, 310), each(23, 31, 50, 91, 100, 500))
   amended = Division { ..division, proxies: division.proxies + [unused] }
@@ -585,11 +583,7 @@ fn base_size(division: Division, base: Base) -> Size? {
 }
 
 test "a proxy vote adds one to those voting and those present, and nothing to the roll" {
-  division = Division {
-    ..sitting(15, 10),
-    proxies: [proxy(31, 1), proxy(32, 16)],
-    roll: numbered(1, 100),
-  }
+  division = sitting(15, 10, roll: everyone, proxies: [proxy(31, 1), proxy(32, 16)])
 
   expect base_size(division, :voting) == 27
   expect base_size(division, :present) == 30
@@ -597,7 +591,7 @@ test "a proxy vote adds one to those voting and those present, and nothing to th
 }
 
 test "a teller or the chair who votes by proxy is present once, and makes up no quorum" {
-  division = Division { ..sitting(10, 9), proxies: [proxy(91, 1), proxy(100, 11)] }
+  division = sitting(10, 9, proxies: [proxy(91, 1), proxy(100, 11)])
   expect base_size(division, :voting) == 21
   expect base_size(division, :present) == 22
   tally = division.tally(assembly, :status_quo)
@@ -606,7 +600,7 @@ test "a teller or the chair who votes by proxy is present once, and makes up no 
 }
 
 test "a chair who votes by proxy keeps the casting vote" {
-  division = Division { ..sitting(10, 11), proxies: [proxy(100, 1)] }
+  division = sitting(10, 11, proxies: [proxy(100, 1)])
   expect division.tally(assembly, :chair_casts(:aye)).casting_vote == :aye
 }
 
@@ -614,7 +608,7 @@ test "a chair who votes by proxy keeps the casting vote" {
 fn proxy_line(ayes_by_proxy: Size, noes_by_proxy: Size) -> Text {
   for_ayes = held_by(1, numbered(31, 30 + ayes_by_proxy))
   for_noes = held_by(11, numbered(34, 33 + noes_by_proxy))
-  division = Division { ..sitting(10, 12), proxies: for_ayes + for_noes }
+  division = sitting(10, 12, proxies: for_ayes + for_noes)
   "{division.tally(assembly, :chair_casts(:aye))}"
 }
 
@@ -635,7 +629,7 @@ test "a proxy that wasn't used is neither minuted nor present" {
 }
 
 test "proxy votes are minuted whether the quorum is missed or presumed" {
-  division = Division { ..sitting(12, 7), proxies: held_by(1, numbered(31, 60)) }
+  division = sitting(12, 7, proxies: held_by(1, numbered(31, 60)))
   expect "{division.tally(assembly, :chair_casts(:aye))}"
     == "Ayes 42 (30 by proxy), noes 7: void, as there is no quorum"
   expect "{division.tally_presuming_quorum(assembly, :chair_casts(:aye))}"
@@ -643,11 +637,7 @@ test "proxy votes are minuted whether the quorum is missed or presumed" {
 }
 
 fn special_proxy_line(share: Share, base: Base) -> Text {
-  division = Division {
-    ..sitting(15, 10),
-    proxies: held_by(2, numbered(31, 35)),
-    roll: numbered(1, 100),
-  }
+  division = sitting(15, 10, roll: everyone, proxies: held_by(2, numbered(31, 35)))
 
   "{division.tally(assembly, :chair_casts(:aye), SpecialMajority { share, base })}"
 }
@@ -658,17 +648,12 @@ test special_proxy_line {
   :more_than(1, 2), :all_members => "Ayes 20 (5 by proxy), noes 10: lost; ayes needed 51 (more than 1/2 of 100 on the roll)"
 }
 
-// The roll is 1 to 100.
-fn enrolled(ayes: Size, noes: Size, proxies: List<Proxy>) -> Division {
-  Division { ..sitting(ayes, noes), proxies, roll: numbered(1, 100) }
-}
-
 fn line_or_refusal(division: Division) -> Text {
   "{division.tally(assembly, :chair_casts(:aye))}" catch e { "{e}" }
 }
 
 fn holder_line(holder: Int) -> Text {
-  line_or_refusal(enrolled(10, 12, held_by(holder, numbered(31, 33))))
+  line_or_refusal(sitting(10, 12, roll: everyone, proxies: held_by(holder, numbered(31, 33))))
 }
 
 test holder_line {
@@ -678,8 +663,10 @@ test holder_line {
 }
 
 test "a mistyped holder is named in both modes, under any majority, and before void" {
-  division =
-    each(enrolled(10, 12, held_by(101, numbered(31, 33))), enrolled(3, 0, [proxy(31, 101)]))
+  division = each(
+    sitting(10, 12, roll: everyone, proxies: held_by(101, numbered(31, 33))),
+    sitting(3, 0, roll: everyone, proxies: [proxy(31, 101)]),
+  )
 
   majority: SpecialMajority? =
     each(none, SpecialMajority { share: :at_least(2, 3), base: :present })
@@ -693,12 +680,13 @@ test "a mistyped holder is named in both modes, under any majority, and before v
 }
 
 test "the giver of an unused proxy has to be on the roll, and may have voted" {
-  expect line_or_refusal(enrolled(10, 12, [proxy(131, 50)])) == "number 131 is not on the roll"
-  expect line_or_refusal(enrolled(10, 12, held_by(50, members([31, 22]))))
+  expect line_or_refusal(sitting(10, 12, roll: everyone, proxies: [proxy(131, 50)]))
+    == "number 131 is not on the roll"
+  expect line_or_refusal(sitting(10, 12, roll: everyone, proxies: held_by(50, members([31, 22]))))
     == "Ayes 10, noes 12: lost"
 }
 
 test "without a roll, a mistyped holder is taken for an absent member" {
-  division = Division { ..sitting(10, 12), proxies: held_by(101, numbered(31, 33)) }
+  division = sitting(10, 12, proxies: held_by(101, numbered(31, 33)))
   expect line_or_refusal(division) == "Ayes 10, noes 12: lost"
 }
