@@ -47,46 +47,32 @@ fn any_rule() -> CastingRule {
 }
 
 test "the voters, the tellers and the chair are all participants" {
-  expect sitting(3, 1).count() == Count {
-    ayes: 3,
-    noes: 1,
-    ayes_by_proxy: 0,
-    noes_by_proxy: 0,
-    abstentions: 0,
-    participants: 7,
-  }
+  tally = sitting(3, 1).tally(society, :status_quo)
+  expect tally.participants == 7
+  expect "{tally}" == "Ayes 3, noes 1: void, as there is no quorum"
 
-  expect sitting(0, 0, tellers: []).count() == Count {
-    ayes: 0,
-    noes: 0,
-    ayes_by_proxy: 0,
-    noes_by_proxy: 0,
-    abstentions: 0,
-    participants: 1,
-  }
+  chair_alone = sitting(0, 0, tellers: []).tally(society, :status_quo)
+  expect chair_alone.participants == 1
+  expect "{chair_alone}" == "Ayes 0, noes 0: void, as voters, tellers and chair are below the floor"
 }
 
 test "a member who has several parts in a division is one participant" {
   division = sitting(2, 1, tellers: members([1, 3, 4, 4, 2]), chair: Member(2))
-  expect division.count() == Count {
-    ayes: 2,
-    noes: 1,
-    ayes_by_proxy: 0,
-    noes_by_proxy: 0,
-    abstentions: 0,
-    participants: 4,
-  }
+  tally = division.tally(society, :status_quo)
+  expect tally.participants == 4
+  expect "{tally}" == "Ayes 2, noes 1: void, as voters, tellers and chair are below the floor"
 }
 
 test "a member who is recorded as voting twice is named" {
   (ayes, noes): (List<Int>, List<Int>) = each(([7, 1, 7], [2]), ([1], [7, 2, 7]), ([1, 7], [7, 2]))
   division = Division { ..sitting(0, 0), ayes: members(ayes), noes: members(noes) }
-  expect division.count() fails VotedTwice { member: Member(7) }
+  expect division.tally(society, :status_quo) fails VotedTwice { member: Member(7) }
 }
 
 expect "{VotedTwice { member: Member(7) }}" == "member 7 is recorded as voting more than once"
 
-test "a quorate division goes to the side with more votes" {
+// The other tests look at just the fields that they're about, or at the printed line.
+test "a plain tally has no proxies, abstentions, casting vote, mark or requirement" {
   expect sitting(4, 2).tally(society, :no_casting_vote) == Tally {
     outcome: :carried,
     ayes: 4,
@@ -99,7 +85,10 @@ test "a quorate division goes to the side with more votes" {
     is_quorum_presumed: false,
     requirement: none,
   }
+}
 
+test "a quorate division goes to the side with more votes" {
+  expect sitting(4, 2).tally(society, :no_casting_vote).outcome == :carried
   expect sitting(2, 4).tally(society, :no_casting_vote).outcome == :lost
   expect sitting(3, 3).tally(society, :no_casting_vote).outcome == :tied
 }
@@ -119,18 +108,9 @@ test "a quorate division is still void below the floor" {
 }
 
 test "a void division still reports its votes" {
-  expect sitting(2, 1, tellers: []).tally(society, :no_casting_vote) == Tally {
-    outcome: :void(:below_floor),
-    ayes: 2,
-    noes: 1,
-    ayes_by_proxy: 0,
-    noes_by_proxy: 0,
-    abstentions: 0,
-    participants: 4,
-    casting_vote: none,
-    is_quorum_presumed: false,
-    requirement: none,
-  }
+  tally = sitting(2, 1, tellers: []).tally(society, :no_casting_vote)
+  expect "{tally}" == "Ayes 2, noes 1: void, as voters, tellers and chair are below the floor"
+  expect tally.participants == 4 and tally.requirement is none
 }
 
 test "a repeated vote is refused, and doesn't make up a quorum" {
@@ -140,18 +120,9 @@ test "a repeated vote is refused, and doesn't make up a quorum" {
 
 test "a casting vote for the question carries a tie, and isn't added to the ayes" {
   rule: CastingRule = each(:chair_casts(:aye), :denison(:continues_debate))
-  expect sitting(3, 3).tally(society, rule) == Tally {
-    outcome: :carried,
-    ayes: 3,
-    noes: 3,
-    ayes_by_proxy: 0,
-    noes_by_proxy: 0,
-    abstentions: 0,
-    participants: 9,
-    casting_vote: :aye,
-    is_quorum_presumed: false,
-    requirement: none,
-  }
+  tally = sitting(3, 3).tally(society, rule)
+  expect tally.casting_vote == :aye and tally.participants == 9
+  expect "{tally}" == "Ayes 3, noes 3: carried on the chair's casting vote"
 }
 
 test "a casting vote against the question loses a tie, and isn't added to the noes" {
@@ -163,18 +134,9 @@ test "a casting vote against the question loses a tie, and isn't added to the no
     :denison(:decides_finally),
   )
 
-  expect sitting(3, 3).tally(society, rule) == Tally {
-    outcome: :lost,
-    ayes: 3,
-    noes: 3,
-    ayes_by_proxy: 0,
-    noes_by_proxy: 0,
-    abstentions: 0,
-    participants: 9,
-    casting_vote: :no,
-    is_quorum_presumed: false,
-    requirement: none,
-  }
+  tally = sitting(3, 3).tally(society, rule)
+  expect tally.casting_vote == :no and tally.participants == 9
+  expect "{tally}" == "Ayes 3, noes 3: lost on the chair's casting vote"
 }
 
 test "the chair has no casting vote when one side leads, even by one" {
@@ -188,18 +150,9 @@ test "a casting vote doesn't make up a quorum" {
 }
 
 test "a chair who has voted still has the casting vote" {
-  expect sitting(3, 3, tellers: [], chair: Member(3)).tally(society, :chair_casts(:aye)) == Tally {
-    outcome: :carried,
-    ayes: 3,
-    noes: 3,
-    ayes_by_proxy: 0,
-    noes_by_proxy: 0,
-    abstentions: 0,
-    participants: 6,
-    casting_vote: :aye,
-    is_quorum_presumed: false,
-    requirement: none,
-  }
+  tally = sitting(3, 3, tellers: [], chair: Member(3)).tally(society, :chair_casts(:aye))
+  expect tally.casting_vote == :aye and tally.participants == 6
+  expect "{tally}" == "Ayes 3, noes 3: carried on the chair's casting vote"
 }
 
 test "a presumed quorum accepts fewer votes, and the tally says so" {
@@ -466,18 +419,9 @@ test all_abstain_line {
 
 test "proxy votes are among the ayes, decide the question and add no participants" {
   division = sitting(10, 12, proxies: held_by(1, numbered(31, 33)))
-  expect division.tally(assembly, :chair_casts(:aye)) == Tally {
-    outcome: :carried,
-    ayes: 13,
-    noes: 12,
-    ayes_by_proxy: 3,
-    noes_by_proxy: 0,
-    abstentions: 0,
-    participants: 25,
-    casting_vote: none,
-    is_quorum_presumed: false,
-    requirement: none,
-  }
+  tally = division.tally(assembly, :chair_casts(:aye))
+  expect "{tally}" == "Ayes 13 (3 by proxy), noes 12: carried"
+  expect tally.participants == 25
 }
 
 test "proxy votes can make a tie, which the chair settles" {
