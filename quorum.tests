@@ -1,3 +1,8 @@
+// Examples of each rule, under a heading for that rule. model.tests has the drawn divisions.
+// A function whose name ends in `_line` serves only the table below it.
+
+// --- Helpers ---
+
 // The ayes are numbered from 1, and the noes follow them. Any other part can be given by its label.
 fn sitting(
   ayes: Size,
@@ -46,30 +51,11 @@ fn any_rule() -> CastingRule {
   each(:chair_casts(each(Side.all)), :status_quo, :denison(each(Effect.all)), :no_casting_vote)
 }
 
-test "the voters, the tellers and the chair are all participants" {
-  tally = sitting(3, 1).tally(society, :status_quo)
-  expect tally.participants == 7
-  expect "{tally}" == "Ayes 3, noes 1: void, as there is no quorum"
-
-  chair_alone = sitting(0, 0, tellers: []).tally(society, :status_quo)
-  expect chair_alone.participants == 1
-  expect "{chair_alone}" == "Ayes 0, noes 0: void, as voters, tellers and chair are below the floor"
+fn line_or_refusal(division: Division) -> Text {
+  "{division.tally(assembly, :chair_casts(:aye))}" catch e { "{e}" }
 }
 
-test "a member who has several parts in a division is one participant" {
-  division = sitting(2, 1, tellers: members([1, 3, 4, 4, 2]), chair: Member(2))
-  tally = division.tally(society, :status_quo)
-  expect tally.participants == 4
-  expect "{tally}" == "Ayes 2, noes 1: void, as voters, tellers and chair are below the floor"
-}
-
-test "a member who is recorded as voting twice is named" {
-  (ayes, noes): (List<Int>, List<Int>) = each(([7, 1, 7], [2]), ([1], [7, 2, 7]), ([1, 7], [7, 2]))
-  division = Division { ..sitting(0, 0), ayes: members(ayes), noes: members(noes) }
-  expect division.tally(society, :status_quo) fails VotedTwice { member: Member(7) }
-}
-
-expect "{VotedTwice { member: Member(7) }}" == "member 7 is recorded as voting more than once"
+// --- A simple majority ---
 
 // The other tests look at just the fields that they're about, or at the printed line.
 test "a plain tally has no proxies, abstentions, casting vote, mark or requirement" {
@@ -93,6 +79,8 @@ test "a quorate division goes to the side with more votes" {
   expect sitting(3, 3).tally(society, :no_casting_vote).outcome == :tied
 }
 
+// --- The quorum and the floor ---
+
 test "tellers and the chair don't make up a quorum unless they vote" {
   expect sitting(4, 1).tally(society, :no_casting_vote).outcome == :void(:no_quorum)
   expect sitting(4, 2, tellers: members([6, 7])).tally(society, :no_casting_vote).outcome
@@ -113,10 +101,63 @@ test "a void division still reports its votes" {
   expect tally.participants == 4 and tally.requirement is none
 }
 
-test "a repeated vote is refused, and doesn't make up a quorum" {
-  division = Division { ..sitting(5, 0), noes: [Member(5)] }
-  expect division.tally(society, :no_casting_vote) fails VotedTwice { member: Member(5) }
+test "the voters, the tellers and the chair are all participants" {
+  tally = sitting(3, 1).tally(society, :status_quo)
+  expect tally.participants == 7
+  expect "{tally}" == "Ayes 3, noes 1: void, as there is no quorum"
+
+  chair_alone = sitting(0, 0, tellers: []).tally(society, :status_quo)
+  expect chair_alone.participants == 1
+  expect "{chair_alone}" == "Ayes 0, noes 0: void, as voters, tellers and chair are below the floor"
 }
+
+test "abstainers make up neither the quorum nor the floor" {
+  abstainers = numbered(31, 80)
+  expect "{sitting(19, 0, abstainers: abstainers).tally(assembly, :status_quo)}"
+    == "Ayes 19, noes 0, abstentions 50: void, as there is no quorum"
+  expect sitting(6, 0, abstainers: abstainers).tally_presuming_quorum(assembly, :status_quo).outcome
+    == :void(:below_floor)
+}
+
+test "proxy votes on either side don't make up a quorum, and a void tally still gives them" {
+  proxies = held_by(1, numbered(31, 60)) + held_by(13, numbered(61, 80))
+  division = sitting(12, 7, is_quorum_challenged: true, proxies: proxies)
+  tally = division.tally(assembly, :chair_casts(:aye))
+  expect tally.outcome == :void(:no_quorum)
+  expect (tally.ayes, tally.ayes_by_proxy, tally.noes, tally.noes_by_proxy) == (42, 30, 27, 20)
+  expect division.tally_presuming_quorum(assembly, :chair_casts(:aye)) == tally
+}
+
+test "three voters who hold thirty proxies don't reach the floor" {
+  division = sitting(3, 0, proxies: held_by(1, numbered(31, 60)))
+  tally = division.tally_presuming_quorum(assembly, :chair_casts(:aye))
+  expect tally.outcome == :void(:below_floor) and tally.participants == 6
+  expect "{tally}"
+    == "Ayes 33 (30 by proxy), noes 0: void, as voters, tellers and chair are below the floor (quorum presumed)"
+}
+
+// --- Presuming a quorum ---
+
+test "a presumed quorum accepts fewer votes, and the tally says so" {
+  division = sitting(2, 1)
+  expect division.tally(society, :status_quo).outcome == :void(:no_quorum)
+  tally = division.tally_presuming_quorum(society, :status_quo)
+  expect tally.outcome == :carried and tally.is_quorum_presumed
+}
+
+test "a presumed quorum stops at the floor" {
+  expect sitting(2, 0).tally_presuming_quorum(society, any_rule()).outcome == :carried
+  expect sitting(1, 0).tally_presuming_quorum(society, :status_quo).outcome == :void(:below_floor)
+}
+
+test "a quorum that's challenged is counted" {
+  division = sitting(each(4, 5), 1, is_quorum_challenged: true)
+  tally = division.tally_presuming_quorum(society, :status_quo)
+  expect tally.outcome == if tally.ayes == 5 { :carried } else { :void(:no_quorum) }
+  expect not tally.is_quorum_presumed
+}
+
+// --- Ties and the casting vote ---
 
 test "a casting vote for the question carries a tie, and isn't added to the ayes" {
   rule: CastingRule = each(:chair_casts(:aye), :denison(:continues_debate))
@@ -149,22 +190,49 @@ test "a casting vote doesn't make up a quorum" {
   expect tally.outcome == :void(:no_quorum) and tally.casting_vote is none
 }
 
+test "a division with no votes is a tie if it reaches the floor" {
+  division = sitting(0, 0, tellers: numbered(91, 94))
+  expect division.tally_presuming_quorum(society, :chair_casts(:aye)).outcome == :carried
+  expect division.tally_presuming_quorum(society, :no_casting_vote).outcome == :tied
+}
+
 test "a chair who has voted still has the casting vote" {
   tally = sitting(3, 3, tellers: [], chair: Member(3)).tally(society, :chair_casts(:aye))
   expect tally.casting_vote == :aye and tally.participants == 6
   expect "{tally}" == "Ayes 3, noes 3: carried on the chair's casting vote"
 }
 
-test "a presumed quorum accepts fewer votes, and the tally says so" {
-  division = sitting(2, 1)
-  expect division.tally(society, :status_quo).outcome == :void(:no_quorum)
-  tally = division.tally_presuming_quorum(society, :status_quo)
-  expect tally.outcome == :carried and tally.is_quorum_presumed
+test "a chair who abstains still counts toward the floor, and has the casting vote" {
+  tally = sitting(10, 10, abstainers: [Member(100)]).tally(assembly, :chair_casts(:aye))
+  expect tally.participants == 23
+  expect "{tally}" == "Ayes 10, noes 10, abstentions 1: carried on the chair's casting vote"
 }
 
-test "a presumed quorum stops at the floor" {
-  expect sitting(2, 0).tally_presuming_quorum(society, any_rule()).outcome == :carried
-  expect sitting(1, 0).tally_presuming_quorum(society, :status_quo).outcome == :void(:below_floor)
+test "a chair who votes by proxy keeps the casting vote" {
+  division = sitting(10, 11, proxies: [proxy(100, 1)])
+  expect division.tally(assembly, :chair_casts(:aye)).casting_vote == :aye
+}
+
+test "proxy votes can make a tie, which the chair settles" {
+  division = sitting(10, 12, proxies: held_by(1, numbered(31, 33)) + [proxy(34, 11)])
+  tally = division.tally(assembly, :chair_casts(:aye))
+  expect (tally.ayes, tally.ayes_by_proxy, tally.noes, tally.noes_by_proxy) == (13, 3, 13, 1)
+  expect tally.outcome == :carried and tally.casting_vote == :aye
+}
+
+test "a casting vote carries none of the chair's proxies" {
+  division = sitting(10, 10, proxies: held_by(100, numbered(31, 33)))
+  expect division.tally(assembly, :chair_casts(:aye))
+    == sitting(10, 10).tally(assembly, :chair_casts(:aye))
+}
+
+// --- Nobody is counted twice ---
+
+test "a member who has several parts in a division is one participant" {
+  division = sitting(2, 1, tellers: members([1, 3, 4, 4, 2]), chair: Member(2))
+  tally = division.tally(society, :status_quo)
+  expect tally.participants == 4
+  expect "{tally}" == "Ayes 2, noes 1: void, as voters, tellers and chair are below the floor"
 }
 
 test "voters who also tell don't lift a division to the floor" {
@@ -173,17 +241,22 @@ test "voters who also tell don't lift a division to the floor" {
   expect tally.outcome == :void(:below_floor) and tally.participants == 4
 }
 
-test "a quorum that's challenged is counted" {
-  division = sitting(each(4, 5), 1, is_quorum_challenged: true)
-  tally = division.tally_presuming_quorum(society, :status_quo)
-  expect tally.outcome == if tally.ayes == 5 { :carried } else { :void(:no_quorum) }
-  expect not tally.is_quorum_presumed
+test "abstainers are minuted once each, and may include a teller" {
+  tally = sitting(40, 20, abstainers: numbered(61, 65) + members([65, 91]))
+    .tally(assembly, :chair_casts(:aye))
+  expect (tally.abstentions, tally.participants) == (6, 63)
+  expect "{tally}" == "Ayes 40, noes 20, abstentions 6: carried"
 }
 
-test "a division with no votes is a tie if it reaches the floor" {
-  division = sitting(0, 0, tellers: numbered(91, 94))
-  expect division.tally_presuming_quorum(society, :chair_casts(:aye)).outcome == :carried
-  expect division.tally_presuming_quorum(society, :no_casting_vote).outcome == :tied
+test "a member who is recorded as voting twice is named" {
+  (ayes, noes): (List<Int>, List<Int>) = each(([7, 1, 7], [2]), ([1], [7, 2, 7]), ([1, 7], [7, 2]))
+  division = Division { ..sitting(0, 0), ayes: members(ayes), noes: members(noes) }
+  expect division.tally(society, :status_quo) fails VotedTwice { member: Member(7) }
+}
+
+test "a repeated vote is refused, and doesn't make up a quorum" {
+  division = Division { ..sitting(5, 0), noes: [Member(5)] }
+  expect division.tally(society, :no_casting_vote) fails VotedTwice { member: Member(5) }
 }
 
 test "a very large division is tallied, and its last vote is checked" {
@@ -195,62 +268,23 @@ test "a very large division is tallied, and its last vote is checked" {
   }
 }
 
-test "a tally reads as a line for the minutes" {
-  expect "{sitting(4, 2).tally(society, :status_quo)}" == "Ayes 4, noes 2: carried"
-  expect "{sitting(2, 4).tally(society, :status_quo)}" == "Ayes 2, noes 4: lost"
-  expect "{sitting(3, 3).tally(society, :no_casting_vote)}" == "Ayes 3, noes 3: tied"
-  expect "{sitting(2, 1).tally(society, :status_quo)}"
-    == "Ayes 2, noes 1: void, as there is no quorum"
-  expect "{sitting(1, 0).tally(society, :status_quo)}"
-    == "Ayes 1, noes 0: void, as voters, tellers and chair are below the floor"
+test "a proxy that would give its giver a second vote is refused, even if the question would be void" {
+  // Member 1 is an aye and member 2 is a no.
+  (proxies, number): (List<Proxy>, Int) = each(
+    ([proxy(2, 1)], 2),
+    ([proxy(1, 2)], 1),
+    ([proxy(1, 1)], 1),
+    ([proxy(61, 1), proxy(61, 1)], 61),
+    ([proxy(61, 1), proxy(61, 2)], 61),
+  )
+
+  giver = Member(number)
+  division = sitting(1, each(1, 30), proxies: proxies)
+  expect division.tally(assembly, :status_quo) fails VotedTwice { member: giver }
+  expect division.tally_presuming_quorum(assembly, :status_quo) fails VotedTwice { member: giver }
 }
 
-test "the minutes record a casting vote and a presumed quorum" {
-  expect "{sitting(1, 1).tally_presuming_quorum(society, :status_quo)}"
-    == "Ayes 1, noes 1: lost on the chair's casting vote (quorum presumed)"
-}
-
-test "a tie under a counted quorum is minuted with its casting vote" {
-  division = sitting(3, 3)
-  expect "{division.tally(society, :chair_casts(:aye))}"
-    == "Ayes 3, noes 3: carried on the chair's casting vote"
-  expect "{division.tally(society, :chair_casts(:no))}"
-    == "Ayes 3, noes 3: lost on the chair's casting vote"
-}
-
-fn presumed_line(ayes: Size, noes: Size, rule: CastingRule) -> Text {
-  "{sitting(ayes, noes).tally_presuming_quorum(society, rule)}"
-}
-
-test presumed_line {
-  2, 1, :status_quo        => "Ayes 2, noes 1: carried (quorum presumed)"
-  1, 2, :chair_casts(:aye) => "Ayes 1, noes 2: lost (quorum presumed)"
-  1, 1, :no_casting_vote   => "Ayes 1, noes 1: tied (quorum presumed)"
-  1, 1, :chair_casts(:aye) => "Ayes 1, noes 1: carried on the chair's casting vote (quorum presumed)"
-  0, 0, :chair_casts(:aye) => "Ayes 0, noes 0: void, as voters, tellers and chair are below the floor (quorum presumed)"
-  1200, 34, :status_quo    => "Ayes 1200, noes 34: carried (quorum presumed)"
-}
-
-test "abstainers are minuted once each, and may include a teller" {
-  tally = sitting(40, 20, abstainers: numbered(61, 65) + members([65, 91]))
-    .tally(assembly, :chair_casts(:aye))
-  expect (tally.abstentions, tally.participants) == (6, 63)
-  expect "{tally}" == "Ayes 40, noes 20, abstentions 6: carried"
-}
-
-test "abstainers make up neither the quorum nor the floor" {
-  abstainers = numbered(31, 80)
-  expect "{sitting(19, 0, abstainers: abstainers).tally(assembly, :status_quo)}"
-    == "Ayes 19, noes 0, abstentions 50: void, as there is no quorum"
-  expect sitting(6, 0, abstainers: abstainers).tally_presuming_quorum(assembly, :status_quo).outcome
-    == :void(:below_floor)
-}
-
-test "a chair who abstains still counts toward the floor, and has the casting vote" {
-  tally = sitting(10, 10, abstainers: [Member(100)]).tally(assembly, :chair_casts(:aye))
-  expect tally.participants == 23
-  expect "{tally}" == "Ayes 10, noes 10, abstentions 1: carried on the chair's casting vote"
-}
+expect "{VotedTwice { member: Member(7) }}" == "member 7 is recorded as voting more than once"
 
 test "a member who both votes and abstains is named, even if the question would be void" {
   division =
@@ -261,8 +295,70 @@ test "a member who both votes and abstains is named, even if the question would 
   }
 }
 
+test "a member who abstains and votes by proxy is named" {
+  division = sitting(10, 12, abstainers: [Member(31)], proxies: [proxy(31, each(1, 11))])
+  expect division.tally(assembly, :status_quo) fails VotedAndAbstained { member: Member(31) }
+  expect division.tally_presuming_quorum(assembly, :status_quo) fails VotedAndAbstained {
+    member: Member(31),
+  }
+}
+
 expect "{VotedAndAbstained { member: Member(5) }}"
   == "member 5 is recorded as both voting and abstaining"
+
+// --- Proxies ---
+
+test "proxy votes are among the ayes, decide the question and add no participants" {
+  division = sitting(10, 12, proxies: held_by(1, numbered(31, 33)))
+  tally = division.tally(assembly, :chair_casts(:aye))
+  expect "{tally}" == "Ayes 13 (3 by proxy), noes 12: carried"
+  expect tally.participants == 25
+}
+
+// The holders are an abstainer, an absent member, a teller, an aye and a member who voted by proxy.
+fn mostly_unused_proxies() -> Division {
+  sitting(10, 12, abstainers: [Member(23)], proxies: [
+    proxy(31, 23),
+    proxy(32, 50),
+    proxy(33, 91),
+    proxy(34, 1),
+    proxy(35, 34),
+  ])
+}
+
+test "a proxy counts only if its holder voted in person, so it can't be passed on" {
+  tally = mostly_unused_proxies().tally(assembly, :chair_casts(:aye))
+  expect (tally.ayes, tally.ayes_by_proxy, tally.noes, tally.noes_by_proxy) == (11, 1, 12, 0)
+  expect (tally.abstentions, tally.participants) == (1, 25)
+  expect tally.outcome == :lost
+}
+
+test "a proxy that wasn't used is neither minuted nor present" {
+  division = mostly_unused_proxies()
+  majority = SpecialMajority { share: :at_least(2, 3), base: :present }
+  expect "{division.tally(assembly, :chair_casts(:aye))}"
+    == "Ayes 11 (1 by proxy), noes 12, abstentions 1: lost"
+  expect "{division.tally(assembly, :chair_casts(:aye), majority)}"
+    == "Ayes 11 (1 by proxy), noes 12, abstentions 1: lost; ayes needed 18 (at least 2/3 of 27 present)"
+}
+
+test "a proxy whose holder didn't vote changes nothing, whoever gave it" {
+  division = sitting(
+    10,
+    12,
+    abstainers: [Member(23)],
+    roll: everyone + members([310, 500]),
+    proxies: [proxy(31, 1)],
+  )
+
+  unused = proxy(each(1, 23, 31, 50, 91, 310), each(23, 31, 50, 91, 100, 500))
+  amended = Division { ..division, proxies: division.proxies + [unused] }
+  majority = SpecialMajority { share: :at_least(2, 3), base: each(Base.all) }
+  expect amended.tally(assembly, :status_quo, majority)
+    == division.tally(assembly, :status_quo, majority)
+}
+
+// --- The roll ---
 
 test "a roll that has everyone changes nothing" {
   division = sitting(40, 20, abstainers: numbered(61, 65))
@@ -293,7 +389,57 @@ test "an empty roll is still a roll" {
   expect division.tally(assembly, :status_quo) fails NotOnRoll { member: Member(100) }
 }
 
+test "the giver of a proxy vote has to be on the roll" {
+  division = sitting(10, 12, roll: everyone, proxies: [proxy(310, each(1, 11))])
+
+  expect division.tally(assembly, :status_quo) fails NotOnRoll { member: Member(310) }
+  expect division.tally_presuming_quorum(assembly, :status_quo) fails NotOnRoll {
+    member: Member(310),
+  }
+}
+
+test "the giver of an unused proxy has to be on the roll, and may have voted" {
+  expect line_or_refusal(sitting(10, 12, roll: everyone, proxies: [proxy(131, 50)]))
+    == "number 131 is not on the roll"
+  expect line_or_refusal(sitting(10, 12, roll: everyone, proxies: held_by(50, members([31, 22]))))
+    == "Ayes 10, noes 12: lost"
+}
+
+fn holder_line(holder: Int) -> Text {
+  line_or_refusal(sitting(10, 12, roll: everyone, proxies: held_by(holder, numbered(31, 33))))
+}
+
+test holder_line {
+  1   => "Ayes 13 (3 by proxy), noes 12: carried"
+  101 => "number 101 is not on the roll"
+  71  => "Ayes 10, noes 12: lost"
+}
+
+test "a mistyped holder is named in both modes, under any majority, and before void" {
+  division = each(
+    sitting(10, 12, roll: everyone, proxies: held_by(101, numbered(31, 33))),
+    sitting(3, 0, roll: everyone, proxies: [proxy(31, 101)]),
+  )
+
+  majority: SpecialMajority? =
+    each(none, SpecialMajority { share: :at_least(2, 3), base: :present })
+  expect division.tally(assembly, :chair_casts(:aye), majority) fails NotOnRoll {
+    member: Member(101),
+  }
+
+  expect division.tally_presuming_quorum(assembly, :chair_casts(:aye), majority) fails NotOnRoll {
+    member: Member(101),
+  }
+}
+
+test "without a roll, a mistyped holder is taken for an absent member" {
+  division = sitting(10, 12, proxies: held_by(101, numbered(31, 33)))
+  expect line_or_refusal(division) == "Ayes 10, noes 12: lost"
+}
+
 expect "{NotOnRoll { member: Member(1300) }}" == "number 1300 is not on the roll"
+
+// --- Special majorities: the share ---
 
 fn ayes_needed(share: Share, base_size: Size) -> Size { share.ayes_needed(base_size) }
 
@@ -311,10 +457,33 @@ test ayes_needed {
   :more_than(5000, 10_000), 1 << 56 => 36_028_797_018_963_969
 }
 
+fn special_line(ayes: Size, noes: Size, share: Share) -> Text {
+  "{sitting(ayes, noes).tally(assembly, :chair_casts(:aye), of_voting(share))}"
+}
+
+test special_line {
+  40, 20, :at_least(2, 3)  => "Ayes 40, noes 20: carried; ayes needed 40 (at least 2/3 of 60 voting)"
+  39, 21, :at_least(2, 3)  => "Ayes 39, noes 21: lost; ayes needed 40 (at least 2/3 of 60 voting)"
+  40, 20, :more_than(2, 3) => "Ayes 40, noes 20: lost; ayes needed 41 (more than 2/3 of 60 voting)"
+  30, 0, :at_least(1, 1)   => "Ayes 30, noes 0: carried; ayes needed 30 (at least 1/1 of 30 voting)"
+  19, 0, :at_least(2, 3)   => "Ayes 19, noes 0: void, as there is no quorum"
+}
+
 test "a special majority is never tied, and has no casting vote under any rule" {
   tally = sitting(15, 15).tally(assembly, any_rule(), of_voting(:more_than(1, 2)))
   expect tally.outcome == :lost and tally.casting_vote is none
   expect "{tally}" == "Ayes 15, noes 15: lost; ayes needed 16 (more than 1/2 of 30 voting)"
+}
+
+fn all_abstain_line(floor: Size) -> Text {
+  division = sitting(0, 0, abstainers: numbered(1, 30))
+  orders = StandingOrders { ..assembly, floor }
+  "{division.tally_presuming_quorum(orders, :chair_casts(:aye), of_voting(:at_least(2, 3)))}"
+}
+
+test all_abstain_line {
+  10 => "Ayes 0, noes 0, abstentions 30: void, as voters, tellers and chair are below the floor (quorum presumed)"
+  3  => "Ayes 0, noes 0, abstentions 30: lost; ayes needed 1 (at least 2/3 of 0 voting) (quorum presumed)"
 }
 
 test "a void tally still gives its base and the ayes needed" {
@@ -356,29 +525,10 @@ test "a share that isn't allowed is refused, even if the question would be void"
   ) fails ShareNotAllowed { share: share }
 }
 
-test "a majority of all members is refused without a roll, even if the question would be void" {
-  division = sitting(each(30, 1), 0)
-  majority = SpecialMajority { share: :more_than(1, 2), base: :all_members }
-  expect division.tally(assembly, :chair_casts(:aye), majority) fails NoRoll {}
-  expect division.tally_presuming_quorum(assembly, :chair_casts(:aye), majority) fails NoRoll {}
-}
-
 expect "{ShareNotAllowed { share: :at_least(1, 2) }}"
   == "at least 1/2 is not an allowed share for a special majority"
 
-expect "{NoRoll {}}" == "a majority of all members needs a roll, and none was given"
-
-fn special_line(ayes: Size, noes: Size, share: Share) -> Text {
-  "{sitting(ayes, noes).tally(assembly, :chair_casts(:aye), of_voting(share))}"
-}
-
-test special_line {
-  40, 20, :at_least(2, 3)  => "Ayes 40, noes 20: carried; ayes needed 40 (at least 2/3 of 60 voting)"
-  39, 21, :at_least(2, 3)  => "Ayes 39, noes 21: lost; ayes needed 40 (at least 2/3 of 60 voting)"
-  40, 20, :more_than(2, 3) => "Ayes 40, noes 20: lost; ayes needed 41 (more than 2/3 of 60 voting)"
-  30, 0, :at_least(1, 1)   => "Ayes 30, noes 0: carried; ayes needed 30 (at least 1/1 of 30 voting)"
-  19, 0, :at_least(2, 3)   => "Ayes 19, noes 0: void, as there is no quorum"
-}
+// --- Special majorities: the base ---
 
 test "those present include the abstainers, the tellers and the chair, each once" {
   division = sitting(40, 20, abstainers: numbered(61, 65) + members([65, 91]))
@@ -400,126 +550,14 @@ test all_members_line {
   51, 0 => "Ayes 51, noes 0: carried; ayes needed 51 (more than 1/2 of 100 on the roll)"
 }
 
-test "a share is printed as given, and a presumed quorum is marked last" {
-  majority = of_voting(:at_least(75, 100))
-  expect "{sitting(6, 2).tally_presuming_quorum(assembly, :chair_casts(:aye), majority)}"
-    == "Ayes 6, noes 2: carried; ayes needed 6 (at least 75/100 of 8 voting) (quorum presumed)"
+test "a majority of all members is refused without a roll, even if the question would be void" {
+  division = sitting(each(30, 1), 0)
+  majority = SpecialMajority { share: :more_than(1, 2), base: :all_members }
+  expect division.tally(assembly, :chair_casts(:aye), majority) fails NoRoll {}
+  expect division.tally_presuming_quorum(assembly, :chair_casts(:aye), majority) fails NoRoll {}
 }
 
-fn all_abstain_line(floor: Size) -> Text {
-  division = sitting(0, 0, abstainers: numbered(1, 30))
-  orders = StandingOrders { ..assembly, floor }
-  "{division.tally_presuming_quorum(orders, :chair_casts(:aye), of_voting(:at_least(2, 3)))}"
-}
-
-test all_abstain_line {
-  10 => "Ayes 0, noes 0, abstentions 30: void, as voters, tellers and chair are below the floor (quorum presumed)"
-  3  => "Ayes 0, noes 0, abstentions 30: lost; ayes needed 1 (at least 2/3 of 0 voting) (quorum presumed)"
-}
-
-test "proxy votes are among the ayes, decide the question and add no participants" {
-  division = sitting(10, 12, proxies: held_by(1, numbered(31, 33)))
-  tally = division.tally(assembly, :chair_casts(:aye))
-  expect "{tally}" == "Ayes 13 (3 by proxy), noes 12: carried"
-  expect tally.participants == 25
-}
-
-test "proxy votes can make a tie, which the chair settles" {
-  division = sitting(10, 12, proxies: held_by(1, numbered(31, 33)) + [proxy(34, 11)])
-  tally = division.tally(assembly, :chair_casts(:aye))
-  expect (tally.ayes, tally.ayes_by_proxy, tally.noes, tally.noes_by_proxy) == (13, 3, 13, 1)
-  expect tally.outcome == :carried and tally.casting_vote == :aye
-}
-
-// The holders are an abstainer, an absent member, a teller, an aye and a member who voted by proxy.
-fn mostly_unused_proxies() -> Division {
-  sitting(10, 12, abstainers: [Member(23)], proxies: [
-    proxy(31, 23),
-    proxy(32, 50),
-    proxy(33, 91),
-    proxy(34, 1),
-    proxy(35, 34),
-  ])
-}
-
-test "a proxy counts only if its holder voted in person, so it can't be passed on" {
-  tally = mostly_unused_proxies().tally(assembly, :chair_casts(:aye))
-  expect (tally.ayes, tally.ayes_by_proxy, tally.noes, tally.noes_by_proxy) == (11, 1, 12, 0)
-  expect (tally.abstentions, tally.participants) == (1, 25)
-  expect tally.outcome == :lost
-}
-
-test "a casting vote carries none of the chair's proxies" {
-  division = sitting(10, 10, proxies: held_by(100, numbered(31, 33)))
-  expect division.tally(assembly, :chair_casts(:aye))
-    == sitting(10, 10).tally(assembly, :chair_casts(:aye))
-}
-
-test "proxy votes on either side don't make up a quorum, and a void tally still gives them" {
-  proxies = held_by(1, numbered(31, 60)) + held_by(13, numbered(61, 80))
-  division = sitting(12, 7, is_quorum_challenged: true, proxies: proxies)
-  tally = division.tally(assembly, :chair_casts(:aye))
-  expect tally.outcome == :void(:no_quorum)
-  expect (tally.ayes, tally.ayes_by_proxy, tally.noes, tally.noes_by_proxy) == (42, 30, 27, 20)
-  expect division.tally_presuming_quorum(assembly, :chair_casts(:aye)) == tally
-}
-
-test "three voters who hold thirty proxies don't reach the floor" {
-  division = sitting(3, 0, proxies: held_by(1, numbered(31, 60)))
-  tally = division.tally_presuming_quorum(assembly, :chair_casts(:aye))
-  expect tally.outcome == :void(:below_floor) and tally.participants == 6
-  expect "{tally}"
-    == "Ayes 33 (30 by proxy), noes 0: void, as voters, tellers and chair are below the floor (quorum presumed)"
-}
-
-test "a proxy that would give its giver a second vote is refused, even if the question would be void" {
-  // Member 1 is an aye and member 2 is a no.
-  (proxies, number): (List<Proxy>, Int) = each(
-    ([proxy(2, 1)], 2),
-    ([proxy(1, 2)], 1),
-    ([proxy(1, 1)], 1),
-    ([proxy(61, 1), proxy(61, 1)], 61),
-    ([proxy(61, 1), proxy(61, 2)], 61),
-  )
-
-  giver = Member(number)
-  division = sitting(1, each(1, 30), proxies: proxies)
-  expect division.tally(assembly, :status_quo) fails VotedTwice { member: giver }
-  expect division.tally_presuming_quorum(assembly, :status_quo) fails VotedTwice { member: giver }
-}
-
-test "a member who abstains and votes by proxy is named" {
-  division = sitting(10, 12, abstainers: [Member(31)], proxies: [proxy(31, each(1, 11))])
-  expect division.tally(assembly, :status_quo) fails VotedAndAbstained { member: Member(31) }
-  expect division.tally_presuming_quorum(assembly, :status_quo) fails VotedAndAbstained {
-    member: Member(31),
-  }
-}
-
-test "the giver of a proxy vote has to be on the roll" {
-  division = sitting(10, 12, roll: everyone, proxies: [proxy(310, each(1, 11))])
-
-  expect division.tally(assembly, :status_quo) fails NotOnRoll { member: Member(310) }
-  expect division.tally_presuming_quorum(assembly, :status_quo) fails NotOnRoll {
-    member: Member(310),
-  }
-}
-
-test "a proxy whose holder didn't vote changes nothing, whoever gave it" {
-  division = sitting(
-    10,
-    12,
-    abstainers: [Member(23)],
-    roll: everyone + members([310, 500]),
-    proxies: [proxy(31, 1)],
-  )
-
-  unused = proxy(each(1, 23, 31, 50, 91, 310), each(23, 31, 50, 91, 100, 500))
-  amended = Division { ..division, proxies: division.proxies + [unused] }
-  majority = SpecialMajority { share: :at_least(2, 3), base: each(Base.all) }
-  expect amended.tally(assembly, :status_quo, majority)
-    == division.tally(assembly, :status_quo, majority)
-}
+expect "{NoRoll {}}" == "a majority of all members needs a roll, and none was given"
 
 fn base_size(division: Division, base: Base) -> Size? {
   majority = SpecialMajority { share: :at_least(2, 3), base }
@@ -543,9 +581,60 @@ test "a teller or the chair who votes by proxy is present once, and makes up no 
   expect tally.outcome == :void(:no_quorum)
 }
 
-test "a chair who votes by proxy keeps the casting vote" {
-  division = sitting(10, 11, proxies: [proxy(100, 1)])
-  expect division.tally(assembly, :chair_casts(:aye)).casting_vote == :aye
+fn special_proxy_line(share: Share, base: Base) -> Text {
+  division = sitting(15, 10, roll: everyone, proxies: held_by(2, numbered(31, 35)))
+
+  "{division.tally(assembly, :chair_casts(:aye), SpecialMajority { share, base })}"
+}
+
+test special_proxy_line {
+  :at_least(2, 3), :voting       => "Ayes 20 (5 by proxy), noes 10: carried; ayes needed 20 (at least 2/3 of 30 voting)"
+  :at_least(2, 3), :present      => "Ayes 20 (5 by proxy), noes 10: lost; ayes needed 22 (at least 2/3 of 33 present)"
+  :more_than(1, 2), :all_members => "Ayes 20 (5 by proxy), noes 10: lost; ayes needed 51 (more than 1/2 of 100 on the roll)"
+}
+
+// --- The printed line ---
+
+test "a tally reads as a line for the minutes" {
+  expect "{sitting(4, 2).tally(society, :status_quo)}" == "Ayes 4, noes 2: carried"
+  expect "{sitting(2, 4).tally(society, :status_quo)}" == "Ayes 2, noes 4: lost"
+  expect "{sitting(3, 3).tally(society, :no_casting_vote)}" == "Ayes 3, noes 3: tied"
+  expect "{sitting(2, 1).tally(society, :status_quo)}"
+    == "Ayes 2, noes 1: void, as there is no quorum"
+  expect "{sitting(1, 0).tally(society, :status_quo)}"
+    == "Ayes 1, noes 0: void, as voters, tellers and chair are below the floor"
+}
+
+test "a tie under a counted quorum is minuted with its casting vote" {
+  division = sitting(3, 3)
+  expect "{division.tally(society, :chair_casts(:aye))}"
+    == "Ayes 3, noes 3: carried on the chair's casting vote"
+  expect "{division.tally(society, :chair_casts(:no))}"
+    == "Ayes 3, noes 3: lost on the chair's casting vote"
+}
+
+test "the minutes record a casting vote and a presumed quorum" {
+  expect "{sitting(1, 1).tally_presuming_quorum(society, :status_quo)}"
+    == "Ayes 1, noes 1: lost on the chair's casting vote (quorum presumed)"
+}
+
+fn presumed_line(ayes: Size, noes: Size, rule: CastingRule) -> Text {
+  "{sitting(ayes, noes).tally_presuming_quorum(society, rule)}"
+}
+
+test presumed_line {
+  2, 1, :status_quo        => "Ayes 2, noes 1: carried (quorum presumed)"
+  1, 2, :chair_casts(:aye) => "Ayes 1, noes 2: lost (quorum presumed)"
+  1, 1, :no_casting_vote   => "Ayes 1, noes 1: tied (quorum presumed)"
+  1, 1, :chair_casts(:aye) => "Ayes 1, noes 1: carried on the chair's casting vote (quorum presumed)"
+  0, 0, :chair_casts(:aye) => "Ayes 0, noes 0: void, as voters, tellers and chair are below the floor (quorum presumed)"
+  1200, 34, :status_quo    => "Ayes 1200, noes 34: carried (quorum presumed)"
+}
+
+test "a share is printed as given, and a presumed quorum is marked last" {
+  majority = of_voting(:at_least(75, 100))
+  expect "{sitting(6, 2).tally_presuming_quorum(assembly, :chair_casts(:aye), majority)}"
+    == "Ayes 6, noes 2: carried; ayes needed 6 (at least 75/100 of 8 voting) (quorum presumed)"
 }
 
 // Member 1 holds the proxies for the ayes, and member 11 holds those for the noes.
@@ -563,74 +652,10 @@ test proxy_line {
   0, 0 => "Ayes 10, noes 12: lost"
 }
 
-test "a proxy that wasn't used is neither minuted nor present" {
-  division = mostly_unused_proxies()
-  majority = SpecialMajority { share: :at_least(2, 3), base: :present }
-  expect "{division.tally(assembly, :chair_casts(:aye))}"
-    == "Ayes 11 (1 by proxy), noes 12, abstentions 1: lost"
-  expect "{division.tally(assembly, :chair_casts(:aye), majority)}"
-    == "Ayes 11 (1 by proxy), noes 12, abstentions 1: lost; ayes needed 18 (at least 2/3 of 27 present)"
-}
-
 test "proxy votes are minuted whether the quorum is missed or presumed" {
   division = sitting(12, 7, proxies: held_by(1, numbered(31, 60)))
   expect "{division.tally(assembly, :chair_casts(:aye))}"
     == "Ayes 42 (30 by proxy), noes 7: void, as there is no quorum"
   expect "{division.tally_presuming_quorum(assembly, :chair_casts(:aye))}"
     == "Ayes 42 (30 by proxy), noes 7: carried (quorum presumed)"
-}
-
-fn special_proxy_line(share: Share, base: Base) -> Text {
-  division = sitting(15, 10, roll: everyone, proxies: held_by(2, numbered(31, 35)))
-
-  "{division.tally(assembly, :chair_casts(:aye), SpecialMajority { share, base })}"
-}
-
-test special_proxy_line {
-  :at_least(2, 3), :voting       => "Ayes 20 (5 by proxy), noes 10: carried; ayes needed 20 (at least 2/3 of 30 voting)"
-  :at_least(2, 3), :present      => "Ayes 20 (5 by proxy), noes 10: lost; ayes needed 22 (at least 2/3 of 33 present)"
-  :more_than(1, 2), :all_members => "Ayes 20 (5 by proxy), noes 10: lost; ayes needed 51 (more than 1/2 of 100 on the roll)"
-}
-
-fn line_or_refusal(division: Division) -> Text {
-  "{division.tally(assembly, :chair_casts(:aye))}" catch e { "{e}" }
-}
-
-fn holder_line(holder: Int) -> Text {
-  line_or_refusal(sitting(10, 12, roll: everyone, proxies: held_by(holder, numbered(31, 33))))
-}
-
-test holder_line {
-  1   => "Ayes 13 (3 by proxy), noes 12: carried"
-  101 => "number 101 is not on the roll"
-  71  => "Ayes 10, noes 12: lost"
-}
-
-test "a mistyped holder is named in both modes, under any majority, and before void" {
-  division = each(
-    sitting(10, 12, roll: everyone, proxies: held_by(101, numbered(31, 33))),
-    sitting(3, 0, roll: everyone, proxies: [proxy(31, 101)]),
-  )
-
-  majority: SpecialMajority? =
-    each(none, SpecialMajority { share: :at_least(2, 3), base: :present })
-  expect division.tally(assembly, :chair_casts(:aye), majority) fails NotOnRoll {
-    member: Member(101),
-  }
-
-  expect division.tally_presuming_quorum(assembly, :chair_casts(:aye), majority) fails NotOnRoll {
-    member: Member(101),
-  }
-}
-
-test "the giver of an unused proxy has to be on the roll, and may have voted" {
-  expect line_or_refusal(sitting(10, 12, roll: everyone, proxies: [proxy(131, 50)]))
-    == "number 131 is not on the roll"
-  expect line_or_refusal(sitting(10, 12, roll: everyone, proxies: held_by(50, members([31, 22]))))
-    == "Ayes 10, noes 12: lost"
-}
-
-test "without a roll, a mistyped holder is taken for an absent member" {
-  division = sitting(10, 12, proxies: held_by(101, numbered(31, 33)))
-  expect line_or_refusal(division) == "Ayes 10, noes 12: lost"
 }
