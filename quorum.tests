@@ -51,8 +51,8 @@ fn any_rule() -> CastingRule {
   each(:chair_casts(each(Side.all)), :status_quo, :denison(each(Effect.all)), :no_casting_vote)
 }
 
-fn line_or_refusal(division: Division) -> Text {
-  "{division.tally(assembly, :chair_casts(:aye))}" catch e { "{e}" }
+fn line_or_refusal(division: Division, majority: SpecialMajority? = none) -> Text {
+  "{division.tally(assembly, :chair_casts(:aye), majority)}" catch e { "{e}" }
 }
 
 // --- A simple majority ---
@@ -226,6 +226,27 @@ test "a casting vote carries none of the chair's proxies" {
     == sitting(10, 10).tally(assembly, :chair_casts(:aye))
 }
 
+test "a chair who is alone settles a tie only if nothing more is asked" {
+  division = sitting(0, 0, tellers: [])
+  orders = StandingOrders { quorum: 0, floor: 0 }
+  majority = SpecialMajority { share: :at_least(2, 3), base: :present }
+  expect "{division.tally(orders, :chair_casts(:aye))}"
+    == "Ayes 0, noes 0: carried on the chair's casting vote"
+  expect "{division.tally(orders, :chair_casts(:aye), majority)}"
+    == "Ayes 0, noes 0: lost; ayes needed 1 (at least 2/3 of 1 present)"
+  expect "{division.tally(StandingOrders { ..orders, quorum: 1 }, :chair_casts(:aye))}"
+    == "Ayes 0, noes 0: void, as there is no quorum"
+}
+
+test "a chair who voted, and cast a proxy, may still settle the tie the other way" {
+  proxies = [proxy(32, 1), proxy(33, 1), proxy(31, 100)]
+  division = Division { ..sitting(10, 0), noes: numbered(11, 20) + [Member(100)], proxies }
+  tally = division.tally(assembly, :chair_casts(:aye))
+  expect "{tally}"
+    == "Ayes 12 (2 by proxy), noes 12 (1 by proxy): carried on the chair's casting vote"
+  expect tally.participants == 23
+}
+
 // --- Nobody is counted twice ---
 
 test "a member who has several parts in a division is one participant" {
@@ -358,6 +379,16 @@ test "a proxy whose holder didn't vote changes nothing, whoever gave it" {
     == division.tally(assembly, :status_quo, majority)
 }
 
+test "proxies that absent members hold for each other, or for themselves, add nothing" {
+  division = sitting(10, 12, proxies: [proxy(31, 32), proxy(32, 31), proxy(33, 33)])
+  expect line_or_refusal(division) == "Ayes 10, noes 12: lost"
+}
+
+test "a member may give two proxies if only one is used" {
+  division = sitting(10, 12, proxies: [proxy(31, 50), proxy(31, 1)])
+  expect line_or_refusal(division) == "Ayes 11 (1 by proxy), noes 12: lost"
+}
+
 // --- The roll ---
 
 test "a roll that has everyone changes nothing" {
@@ -435,6 +466,19 @@ test "a mistyped holder is named in both modes, under any majority, and before v
 test "without a roll, a mistyped holder is taken for an absent member" {
   division = sitting(10, 12, proxies: held_by(101, numbered(31, 33)))
   expect line_or_refusal(division) == "Ayes 10, noes 12: lost"
+}
+
+test "any integer can be a number on the roll" {
+  division = Division {
+    ayes: [Member(Int.max_value())],
+    noes: [Member(Int.min_value())],
+    tellers: [Member(-1)],
+    chair: Member(0),
+    roll: members([Int.max_value(), Int.min_value(), -1, 0]),
+  }
+
+  expect "{division.tally(StandingOrders { quorum: 2, floor: 4 }, :chair_casts(:aye))}"
+    == "Ayes 1, noes 1: carried on the chair's casting vote"
 }
 
 expect "{NotOnRoll { member: Member(1300) }}" == "number 1300 is not on the roll"
@@ -593,6 +637,33 @@ test special_proxy_line {
   :more_than(1, 2), :all_members => "Ayes 20 (5 by proxy), noes 10: lost; ayes needed 51 (more than 1/2 of 100 on the roll)"
 }
 
+// --- Which refusal comes first ---
+// README.md doesn't promise this order, but a clerk would notice if it changed.
+
+test "a second vote comes first, then an abstaining voter, then a stranger, then the share" {
+  var division = sitting(10, 12, abstainers: [Member(6)], roll: everyone)
+  majority = of_voting(:at_least(1, 2))
+
+  division.ayes = numbered(1, 10) + members([5, 500])
+  expect line_or_refusal(division, majority) == "member 5 is recorded as voting more than once"
+
+  division.ayes = numbered(1, 10) + members([500])
+  expect line_or_refusal(division, majority) == "member 6 is recorded as both voting and abstaining"
+
+  division.abstainers = []
+  expect line_or_refusal(division, majority) == "number 500 is not on the roll"
+
+  division.ayes = numbered(1, 10)
+  expect line_or_refusal(division, majority)
+    == "at least 1/2 is not an allowed share for a special majority"
+}
+
+test "a share that isn't allowed comes before a missing roll" {
+  majority = SpecialMajority { share: :at_least(1, 2), base: :all_members }
+  expect line_or_refusal(sitting(10, 12), majority)
+    == "at least 1/2 is not an allowed share for a special majority"
+}
+
 // --- The printed line ---
 
 test "a tally reads as a line for the minutes" {
@@ -658,4 +729,14 @@ test "proxy votes are minuted whether the quorum is missed or presumed" {
     == "Ayes 42 (30 by proxy), noes 7: void, as there is no quorum"
   expect "{division.tally_presuming_quorum(assembly, :chair_casts(:aye))}"
     == "Ayes 42 (30 by proxy), noes 7: carried (quorum presumed)"
+}
+
+test "one line can have proxies, abstentions, a special majority and a presumed quorum" {
+  proxies = [proxy(31, 1), proxy(32, 1), proxy(33, 7)]
+  division = sitting(6, 2, abstainers: members([9, 91]), roll: everyone, proxies: proxies)
+  majority = SpecialMajority { share: :more_than(1, 2), base: :present }
+  tally = division.tally_presuming_quorum(assembly, :chair_casts(:aye), majority)
+  expect "{tally}"
+    == "Ayes 8 (2 by proxy), noes 3 (1 by proxy), abstentions 2: carried; ayes needed 8 (more than 1/2 of 15 present) (quorum presumed)"
+  expect tally.participants == 11
 }

@@ -17,16 +17,27 @@ expect_prints "Ayes 2, noes 1: carried (quorum presumed)" <<END
 $(ending_with '')
 END
 
-# The reading has to fail on the part $1, and point it out as $2.
-expect_unknown() {
+# Each part that may be left out is read when it's there. An empty roll is still a roll.
+parts=',"abstainers":[4],"roll":[1,2,3,4,5,6,100]'
+parts=$parts',"proxies":[{"giver":5,"holder":3},{"giver":6,"holder":3}]'
+expect_prints "Ayes 2, noes 3 (2 by proxy), abstentions 1: lost (quorum presumed)" <<END
+$(ending_with "$parts")
+END
+expect_prints "Ayes 2, noes 1: carried (quorum presumed)" <<END
+$(ending_with ',"roll":null')
+END
+
+# With the JSON $1 in place of the challenge, the example has to fail and say $2.
+expect_failure() {
   ending_with ",$1" > src/main.stet
-  if printed=$(stet run 2>&1); then fail "$1 was dropped:" "$printed"; fi
-  printf '%s\n' "$printed" | grep -qF ": $2 isn't allowed here" ||
-    fail "expected $2 to be refused, and found:" "$printed"
+  if printed=$(stet run 2>&1); then fail "$1 was accepted:" "$printed"; fi
+  printf '%s\n' "$printed" | grep -qF "$2" || fail "expected: $2" "found:" "$printed"
 }
 
+expect_failure '"roll":[]' 'number 1 is not on the roll'
+
 # These misspell each part that may be left out.
-expect_unknown '"quorum_challenged":true' quorum_challenged
-expect_unknown '"abstainer":[4]' abstainer
-expect_unknown '"rol":[1,2,3,100]' rol
-expect_unknown '"proxys":[{"giver":4,"holder":3}]' 'the name at column 63'
+expect_failure '"quorum_challenged":true' ": quorum_challenged isn't allowed here"
+expect_failure '"abstainer":[4]' ": abstainer isn't allowed here"
+expect_failure '"rol":[1,2,3,100]' ": rol isn't allowed here"
+expect_failure '"proxys":[{"giver":4,"holder":3}]' ": the name at column 63 isn't allowed here"
