@@ -214,7 +214,7 @@ pub fn Division.tally(
 
   claim if succeeds { not result.is_quorum_presumed }
 
-  decide(@count(), @requirement(majority), orders, rule, is_quorum_presumed: false)
+  decide(self, orders, rule, majority, is_quorum_presumed: false)
 }
 
 // Tallies a division without counting its quorum, unless that has been challenged. The floor still
@@ -254,59 +254,67 @@ pub restricted fn Division.tally_presuming_quorum(
 
   claim if succeeds { result.is_quorum_presumed == not @is_quorum_challenged }
 
-  decide(
-    @count(),
-    @requirement(majority),
-    orders,
-    rule,
-    is_quorum_presumed: not @is_quorum_challenged,
-  )
+  decide(self, orders, rule, majority, is_quorum_presumed: not @is_quorum_challenged)
 }
 
-// The ayes and the noes include those by proxy.
-type Count {
-  ayes: Size,
-  noes: Size,
-  ayes_by_proxy: Size,
-  noes_by_proxy: Size,
-  abstentions: Size,
-  participants: Size,
-}
-
+// Both calls come here. It's private, since it could presume a quorum past a ban.
 fn decide(
-  count: Count,
-  requirement: Requirement?,
+  division: Division,
   orders: StandingOrders,
   rule: CastingRule,
+  majority: SpecialMajority?,
   is_quorum_presumed: Bool,
 ) -> Tally {
-  Count { ayes, noes, ayes_by_proxy, noes_by_proxy, abstentions, participants } = count
-  shortfall = count.shortfall(orders, is_quorum_presumed)
-  is_tie = shortfall is none and requirement is none and ayes == noes
-  casting_vote = if is_tie { side_cast(rule) } else { none }
-  winner: Side? = match requirement {
-    some(special) => if ayes >= special.ayes_needed { :aye } else { :no }
-    none => if ayes > noes { :aye } else if noes > ayes { :no } else { casting_vote }
-  }
+  givers = division.givers()
 
-  outcome: Outcome = match (shortfall, winner) {
-    (some(reason), _) => :void(reason)
-    (none, some(:aye)) => :carried
-    (none, some(:no)) => :lost
-    (none, none) => :tied
+  // If several refusals apply, the first one here is given. So a fault in the record comes before
+  // one in the majority, and both come before a void question.
+  division.check_record(givers)
+  requirement = division.requirement(majority, givers)
+
+  count = division.count(givers)
+  verdict = if count.shortfall(orders, is_quorum_presumed) is some(reason) {
+    Verdict { outcome: :void(reason) }
+  } else if requirement is some(special) {
+    count.by_special_majority(special)
+  } else {
+    count.by_simple_majority(rule)
   }
 
   Tally {
-    outcome,
-    ayes,
-    noes,
-    ayes_by_proxy,
-    noes_by_proxy,
-    abstentions,
-    participants,
-    casting_vote,
+    outcome: verdict.outcome,
+    ayes: count.ayes,
+    noes: count.noes,
+    ayes_by_proxy: givers.ayes.size,
+    noes_by_proxy: givers.noes.size,
+    abstentions: count.abstentions,
+    participants: count.participants,
+    casting_vote: verdict.casting_vote,
     is_quorum_presumed,
     requirement,
+  }
+}
+
+type Verdict { outcome: Outcome, casting_vote: Side? = none }
+
+fn Count.shortfall(self, orders: StandingOrders, is_quorum_presumed: Bool) -> Shortfall? {
+  if @participants < orders.floor { return :below_floor }
+  if not is_quorum_presumed and @voters < orders.quorum { return :no_quorum }
+  none
+}
+
+fn Count.by_special_majority(self, requirement: Requirement) -> Verdict {
+  Verdict { outcome: if @ayes >= requirement.ayes_needed { :carried } else { :lost } }
+}
+
+fn Count.by_simple_majority(self, rule: CastingRule) -> Verdict {
+  if @ayes > @noes { return Verdict { outcome: :carried } }
+  if @ayes < @noes { return Verdict { outcome: :lost } }
+
+  match side_cast(rule) {
+    some(:aye) => Verdict { outcome: :carried, casting_vote: :aye }
+    some(:no) => Verdict { outcome: :lost, casting_vote: :no }
+    none => Verdict { outcome: :tied }
   }
 }
 
@@ -320,19 +328,11 @@ fn side_cast(rule: CastingRule) -> Side? {
   }
 }
 
-fn Count.shortfall(self, orders: StandingOrders, is_quorum_presumed: Bool) -> Shortfall? {
-  if @participants < orders.floor { return :below_floor }
-
-  voters = @ayes - @ayes_by_proxy + @noes - @noes_by_proxy
-  if not is_quorum_presumed and voters < orders.quorum { return :no_quorum }
-  none
-}
-
-fn Division.requirement(self, majority: SpecialMajority?) -> Requirement? {
+fn Division.requirement(self, majority: SpecialMajority?, givers: Givers) -> Requirement? {
   special = try majority
   if not special.share.is_allowed() { fail ShareNotAllowed { share: special.share } }
 
-  base_size = @size_of(special.base)
+  base_size = @size_of(special.base, givers)
   Requirement { majority: special, base_size, ayes_needed: special.share.ayes_needed(base_size) }
 }
 
@@ -356,48 +356,90 @@ fn Share.ayes_needed(self, base_size: Size) -> Size {
   }
 }
 
-fn Division.size_of(self, base: Base) -> Size {
+fn Division.size_of(self, base: Base, givers: Givers) -> Size {
   match base {
-    :voting => @ayes.size + @noes.size + @givers_to(@ayes).size + @givers_to(@noes).size
-    :present => count_once_each(@present())
+    :voting => @ayes.size + @noes.size + givers.ayes.size + givers.noes.size
+    :present => count_once_each(@voting(givers) + @abstainers + @tellers + [@chair])
     :all_members => count_once_each(@roll else fail NoRoll {})
   }
 }
 
-fn Division.count(self) -> Count fails VotedTwice | VotedAndAbstained | NotOnRoll {
+// Refuses a record that would count a member twice, or that names a stranger. If it has several
+// faults, the first test here decides which is given.
+fn Division.check_record(self, givers: Givers) fails VotedTwice | VotedAndAbstained | NotOnRoll {
+  proved require givers.ayes == @represented_in(@ayes) and givers.noes == @represented_in(@noes)
+
   claim fails == not @is_in_order()
   claim if fails VotedTwice { member } { @votes_by(member) > 1 }
   claim if fails VotedAndAbstained { member } { @votes().has(member) and @abstainers.has(member) }
   claim if fails NotOnRoll { member } { @names(member) and not @admits(member) }
-  claim if succeeds {
-    result.ayes == @votes_in(@ayes) and result.noes == @votes_in(@noes)
-  }
 
-  claim if succeeds { result.ayes_by_proxy == @represented_in(@ayes).size }
-  claim if succeeds { result.noes_by_proxy == @represented_in(@noes).size }
-  claim if succeeds { result.abstentions == head_count(@abstainers) }
-  claim if succeeds { result.participants == @participants() }
-
-  aye_givers = @givers_to(@ayes)
-  no_givers = @givers_to(@noes)
-  var voters = @ayes + @noes + aye_givers + no_givers
-  if first_repeated(voters) is some(member) { fail VotedTwice { member } }
-  if first_among(voters, @abstainers) is some(member) { fail VotedAndAbstained { member } }
+  voting = @voting(givers)
+  if first_repeated(voting) is some(member) { fail VotedTwice { member } }
+  if first_among(voting, @abstainers) is some(member) { fail VotedAndAbstained { member } }
   if @roll is some(roll) and first_outside(@named(), roll) is some(member) {
     fail NotOnRoll { member }
   }
+}
 
-  // Only those who voted in person are participants. Reusing the list saves copying the lobbies.
-  voters.truncate(@ayes.size + @noes.size)
+type Count {
+  ayes: Size,    // These include the votes by proxy.
+  noes: Size,    // So do these.
+  voters: Size,  // These voted in person.
+  abstentions: Size,
+  participants: Size,
+}
+
+// The ayes, the noes and the voters are taken as listed, so the record has to have been checked.
+fn Division.count(self, givers: Givers) -> Count {
+  proved require givers.ayes == @represented_in(@ayes) and givers.noes == @represented_in(@noes)
+
+  claim result.ayes == @votes_in(@ayes) and result.noes == @votes_in(@noes)
+  claim result.voters == @voters().size
+  claim result.abstentions == head_count(@abstainers)
+  claim result.participants == @participants()
+
   Count {
-    ayes: @ayes.size + aye_givers.size,
-    noes: @noes.size + no_givers.size,
-    ayes_by_proxy: aye_givers.size,
-    noes_by_proxy: no_givers.size,
+    ayes: @ayes.size + givers.ayes.size,
+    noes: @noes.size + givers.noes.size,
+    voters: @ayes.size + @noes.size,
     abstentions: count_once_each(@abstainers),
-    participants: count_once_each(voters + @tellers + [@chair]),
+    participants: @count_participants(),
   }
 }
+
+// This doesn't join the lists for `count_once_each`, which would copy the lobbies.
+fn Division.count_participants(self) -> Size {
+  claim result == @participants()
+
+  var participants = Set.of(@ayes)
+  participants.extend(@noes)
+  participants.extend(@tellers)
+  participants.add(@chair)
+  proof head_count_is_size(@voters() + @tellers + [@chair], participants.keys())
+  participants.size
+}
+
+// A list that has each of these members once, and nobody else, is as long as their head count.
+proof fn head_count_is_size(members: [Member], once_each: [Member]) {
+  require once_each.all_distinct(member => member)
+  require every member: Member { once_each.has(member) == members.has(member) }
+
+  claim head_count(members) == once_each.size
+
+  last = members.last() else return
+  earlier = members[..members.size - 1]
+  if earlier.has(last) {
+    head_count_is_size(earlier, once_each)
+  } else {
+    head_count_is_size(earlier, once_each.filter(member => member != last))
+  }
+}
+
+// Those who voted by proxy on each side. They're found once for a tally, and passed to each step.
+type Givers { ayes: List<Member>, noes: List<Member> }
+
+fn Division.givers(self) -> Givers { Givers { ayes: @givers_to(@ayes), noes: @givers_to(@noes) } }
 
 // The giver of each proxy that's held by a member in this lobby.
 fn Division.givers_to(self, lobby: [Member]) -> List<Member> {
@@ -409,9 +451,9 @@ fn Division.givers_to(self, lobby: [Member]) -> List<Member> {
   @proxies.filter(proxy => listed.has(proxy.holder)).map(proxy => proxy.giver)
 }
 
-// A member who has several parts is listed for each.
-fn Division.present(self) -> List<Member> {
-  @ayes + @noes + @givers_to(@ayes) + @givers_to(@noes) + @abstainers + @tellers + [@chair]
+// Those who voted, in person or by proxy, once for each vote.
+fn Division.voting(self, givers: Givers) -> List<Member> {
+  @ayes + @noes + givers.ayes + givers.noes
 }
 
 // Every number in the record, other than the roll. An unused proxy's are included, since a mistyped

@@ -46,12 +46,9 @@ $(program "$forgery")
 END
 done
 
-# `decide` would presume a quorum past a ban, and on counts that no division recorded.
+# `decide` would presume a quorum past a ban.
 expect_refused not-public quorum.decide <<END
-$(program 'count = quorum.Count {
-    ayes: 9, noes: 0, ayes_by_proxy: 0, noes_by_proxy: 0, abstentions: 0, participants: 9,
-  }
-  tally = quorum.decide(count, none, orders, :status_quo, is_quorum_presumed: true)')
+$(program 'tally = quorum.decide(division, orders, :status_quo, none, is_quorum_presumed: true)')
 END
 
 # A ban names one function, so any other public one could be a way round it, and a format such as
