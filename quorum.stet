@@ -2,7 +2,7 @@
 
 pub module
 
-part parts/definitions
+part parts/refusals, parts/printing, parts/definitions
 
 must be proved
 must not panic
@@ -28,31 +28,6 @@ pub data Division {
   proxies: List<Proxy> = [],           // Their givers aren't listed in the ayes or the noes.
 }
 
-// The record has this member twice in one lobby, or in both, in person or by proxy. Only the clerk
-// can say which entry is the mistake, so it isn't tallied.
-pub data VotedTwice { member: Member }
-
-VotedTwice is Shown {
-  fn text(self) -> Text { "member {Int(@member)} is recorded as voting more than once" }
-}
-
-// The record has this member in a lobby, in person or by proxy, and among the abstainers.
-pub data VotedAndAbstained { member: Member }
-
-VotedAndAbstained is Shown {
-  fn text(self) -> Text {
-    "member {Int(@member)} is recorded as both voting and abstaining"
-  }
-}
-
-// A voter, an abstainer, a teller, the chair, or the giver or the holder of any proxy has this
-// number, and the roll doesn't.
-pub data NotOnRoll { member: Member }
-
-NotOnRoll is Shown {
-  fn text(self) -> Text { "number {Int(@member)} is not on the roll" }
-}
-
 // The quorum is the fewest voters who can decide a question. The floor is the fewest participants,
 // who are the voters, the tellers and the chair together. Either may be the larger. Only those who
 // vote in person count as voters.
@@ -64,15 +39,6 @@ pub data SpecialMajority { share: Share, base: Base }
 // Each case holds a numerator and a denominator, as in `:at_least(2, 3)`.
 pub type Share = at_least(Int, Int) | more_than(Int, Int)
 
-Share is Shown {
-  fn text(self) -> Text {
-    match self {
-      :at_least(numerator, denominator) => "at least {numerator}/{denominator}"
-      :more_than(numerator, denominator) => "more than {numerator}/{denominator}"
-    }
-  }
-}
-
 pub type Base =
   | voting       // The ayes and the noes, in person or by proxy.
   | present      // Those voting, the abstainers, the tellers and the chair.
@@ -80,37 +46,8 @@ pub type Base =
 
 const max_denominator = 10_000
 
-// A share has to ask for over half of its base, and for no more than all of it. Its denominator is
-// from 1 to `max_denominator`.
-pub data ShareNotAllowed { share: Share }
-
-ShareNotAllowed is Shown {
-  fn text(self) -> Text { "{@share} is not an allowed share for a special majority" }
-}
-
-pub data NoRoll {}
-
-NoRoll is Shown {
-  fn text(self) -> Text { "a majority of all members needs a roll, and none was given" }
-}
-
 // What a special majority comes to in one division.
 pub data Requirement { majority: SpecialMajority, base_size: Size, ayes_needed: Size }
-
-// As in "ayes needed 40 (at least 2/3 of 60 voting)".
-Requirement is Shown {
-  fn text(self) -> Text {
-    claim result.bytes == @minuted()
-
-    base = match @majority.base {
-      :voting => "voting"
-      :present => "present"
-      :all_members => "on the roll"
-    }
-
-    "ayes needed {@ayes_needed} ({@majority.share} of {@base_size} {base})"
-  }
-}
 
 pub type Side = aye | no
 
@@ -148,40 +85,6 @@ pub type Tally {
   }
 
 Tally is Equal
-
-// A line for the minutes, such as "Ayes 3, noes 3: lost on the chair's casting vote".
-Tally is Shown {
-  fn text(self) -> Text {
-    claim result.bytes == @minuted_counts() + @minuted()
-
-    ayes = side_text(@ayes, @ayes_by_proxy)
-    noes = side_text(@noes, @noes_by_proxy)
-    abstentions = if @abstentions == 0 { "" } else { ", abstentions {@abstentions}" }
-    verdict = match @outcome {
-      :carried => "carried"
-      :lost => "lost"
-      :tied => "tied"
-      :void(:below_floor) => "void, as voters, tellers and chair are below the floor"
-      :void(:no_quorum) => "void, as there is no quorum"
-    }
-
-    casting = if @casting_vote is none { "" } else { " on the chair's casting vote" }
-    needed = if @requirement is some(special) and @outcome is not :void(_) {
-      "; {special}"
-    } else {
-      ""
-    }
-
-    mark = if @is_quorum_presumed { " (quorum presumed)" } else { "" }
-    "Ayes {ayes}, noes {noes}{abstentions}: {verdict}{casting}{needed}{mark}"
-  }
-}
-
-fn side_text(votes: Size, by_proxy: Size) -> Text {
-  claim result.bytes == minuted_side(votes, by_proxy)
-
-  if by_proxy == 0 { "{votes}" } else { "{votes} ({by_proxy} by proxy)" }
-}
 
 // Tallies a division, and counts its quorum from the members who voted in person.
 pub fn Division.tally(
@@ -366,24 +269,6 @@ fn Division.size_of(self, base: Base, givers: Givers) -> Size {
   }
 }
 
-// Refuses a record that would count a member twice, or that names a stranger. If it has several
-// faults, the first test here decides which is given.
-fn Division.check_record(self, givers: Givers) fails VotedTwice | VotedAndAbstained | NotOnRoll {
-  proved require givers.ayes == @represented_in(@ayes) and givers.noes == @represented_in(@noes)
-
-  claim fails == not @is_in_order()
-  claim if fails VotedTwice { member } { @votes_by(member) > 1 }
-  claim if fails VotedAndAbstained { member } { @votes().has(member) and @abstainers.has(member) }
-  claim if fails NotOnRoll { member } { @names(member) and not @admits(member) }
-
-  voting = @voting(givers)
-  if first_repeated(voting) is some(member) { fail VotedTwice { member } }
-  if first_among(voting, @abstainers) is some(member) { fail VotedAndAbstained { member } }
-  if @roll is some(roll) and first_outside(@named(), roll) is some(member) {
-    fail NotOnRoll { member }
-  }
-}
-
 type Count {
   ayes: Size,    // These include the votes by proxy.
   noes: Size,    // So do these.
@@ -456,42 +341,6 @@ fn Division.givers_to(self, lobby: [Member]) -> List<Member> {
 // Those who voted, in person or by proxy, once for each vote.
 fn Division.voting(self, givers: Givers) -> List<Member> {
   @ayes + @noes + givers.ayes + givers.noes
-}
-
-// Every number in the record, other than the roll. An unused proxy's are included, since a mistyped
-// holder looks just like one who didn't vote.
-fn Division.named(self) -> List<Member> {
-  claim every member: Member { result.has(member) == @names(member) }
-
-  givers = @proxies.map(proxy => proxy.giver)
-  holders = @proxies.map(proxy => proxy.holder)
-  @ayes + @noes + givers + holders + @abstainers + @tellers + [@chair]
-}
-
-fn first_among(members: [Member], others: [Member]) -> Member? {
-  listed = Set.of(others)
-  members.first_where(member => listed.has(member))
-}
-
-fn first_outside(members: [Member], roll: [Member]) -> Member? {
-  listed = Set.of(roll)
-  members.first_where(member => not listed.has(member))
-}
-
-fn first_repeated(members: [Member]) -> Member? {
-  claim (result is none) == members.all_distinct(member => member)
-  claim if result is some(repeated) { members.count(member => member == repeated) > 1 }
-
-  var seen = Set<Member>()
-  for at, member in members {
-    invariant every other: Member { seen.has(other) == members[..at].has(other) }
-
-    if seen.has(member) { return member }
-
-    seen.add(member)
-  }
-
-  none
 }
 
 fn count_once_each(members: [Member]) -> Size {
