@@ -1,12 +1,20 @@
-// Tallies a division of an assembly or a society's meeting.
+// Tallies a division of an assembly or a society's meeting. This file has the two calls, and then
+// the types that they take and return. The failures are in parts/refusals.stet.
 
 pub module
 
+// To follow a tally, start at `decide`. These are parts and not modules, so that they can share it
+// without its being public.
 part parts/deciding, parts/refusals, parts/counting, parts/printing, parts/definitions
 
 must be proved
 must not panic
 must terminate
+
+// --- The two calls ---
+// Each states its claims in full, since a caller can rely only on the claims of the function that
+// it calls, and `decide` is private. They differ only in the claims on `:no_quorum` and on
+// `is_quorum_presumed`, so make any other change to both. parts/definitions.stet has their terms.
 
 // Tallies a division, and counts its quorum from the members who voted in person.
 pub fn Division.tally(
@@ -84,6 +92,8 @@ pub restricted fn Division.tally_presuming_quorum(
   decide(self, orders, rule, majority, is_quorum_presumed: not @is_quorum_challenged)
 }
 
+// --- What they take ---
+
 // A member's number on the roll. It isn't a name, since two spellings of one name would be counted
 // as two members.
 pub type Member = distinct Int
@@ -120,9 +130,6 @@ pub type Base =
   | present      // Those voting, the abstainers, the tellers and the chair.
   | all_members  // Everyone on the roll.
 
-// What a special majority comes to in one division.
-pub data Requirement { majority: SpecialMajority, base_size: Size, ayes_needed: Size }
-
 pub type Side = aye | no
 
 // How the chair settles a tie. There's never one under a special majority.
@@ -135,10 +142,15 @@ pub type CastingRule =
 // What the question would do if it were carried.
 pub type Effect = continues_debate | ends_debate | amends | decides_finally
 
+// --- What they return ---
+
 // A division that falls short in both ways is below the floor.
 pub type Shortfall = below_floor | no_quorum
 
 pub type Outcome = carried | lost | tied | void(Shortfall)
+
+// What a special majority comes to in one division.
+pub data Requirement { majority: SpecialMajority, base_size: Size, ayes_needed: Size }
 
 // The fields are read-only, so that other code can't make a Tally or alter one.
 pub type Tally {

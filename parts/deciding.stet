@@ -73,6 +73,7 @@ fn Count.by_special_majority(self, requirement: Requirement) -> Verdict {
   Verdict { outcome: if @ayes >= requirement.ayes_needed { :carried } else { :lost } }
 }
 
+// Refuses a majority that can't be applied, for its share first and then for a missing roll.
 fn Division.requirement(self, majority: SpecialMajority?, givers: Givers) -> Requirement? {
   special = try majority
   if not special.share.is_allowed() { fail ShareNotAllowed { share: special.share } }

@@ -31,6 +31,7 @@ pub spec fn Division.votes_by(self, member: Member) -> Int {
   @votes().count(voter => voter == member)
 }
 
+// Those present, including those who voted by proxy. A member is listed for each part they had.
 pub spec fn Division.attendance(self) -> [Member] { @votes() + @abstainers + @tellers + [@chair] }
 
 pub spec fn Division.participants(self) -> Int { head_count(@voters() + @tellers + [@chair]) }
@@ -61,6 +62,7 @@ pub spec fn Division.is_in_order(self) -> Bool {
     })
 }
 
+// No member has two votes. Unlike `voters`, this covers the votes by proxy too.
 pub spec fn Division.has_distinct_voters(self) -> Bool { @votes().all_distinct(member => member) }
 
 // The number is somewhere in the record, other than the roll, whether or not it's counted.
@@ -73,10 +75,12 @@ pub spec fn Division.names(self, member: Member) -> Bool {
     or (any proxy in @proxies { proxy.giver == member or proxy.holder == member })
 }
 
+// The number is on the roll, or there's no roll.
 pub spec fn Division.admits(self, member: Member) -> Bool {
   if @roll is some(roll) { roll.has(member) } else { true }
 }
 
+// Nothing about the majority calls for a refusal.
 pub spec fn Division.can_apply(self, majority: SpecialMajority?) -> Bool {
   special = majority else return true
   special.share.is_lawful() and (special.base is not :all_members or @roll is not none)
@@ -140,7 +144,7 @@ pub spec fn Share.is_met_by(self, ayes: Int, base_size: Int) -> Bool {
 
 // --- What is printed ---
 
-// What the minutes say before the outcome.
+// The first half of a tally's line, up to the outcome.
 spec fn Tally.minuted_counts(self) -> [u8] {
   ayes = "Ayes ".bytes + minuted_side(@ayes, @ayes_by_proxy)
   noes = ", noes ".bytes + minuted_side(@noes, @noes_by_proxy)
@@ -155,8 +159,8 @@ spec fn minuted_side(votes: Size, by_proxy: Size) -> [u8] {
   if by_proxy > 0 { "{votes} ({by_proxy} by proxy)".bytes } else { "{votes}".bytes }
 }
 
-// What the minutes say after the votes.
-spec fn Tally.minuted(self) -> [u8] {
+// The second half of a tally's line, from the outcome on.
+spec fn Tally.minuted_decision(self) -> [u8] {
   verdict = match (@outcome, @casting_vote) {
     (:carried, none) => "carried"
     (:carried, some(_)) => "carried on the chair's casting vote"

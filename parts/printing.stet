@@ -5,7 +5,7 @@ part of quorum
 // A line for the minutes, such as "Ayes 3, noes 3: lost on the chair's casting vote".
 Tally is Shown {
   fn text(self) -> Text {
-    claim result.bytes == @minuted_counts() + @minuted()
+    claim result.bytes == @minuted_counts() + @minuted_decision()
 
     ayes = side_text(@ayes, @ayes_by_proxy)
     noes = side_text(@noes, @noes_by_proxy)
