@@ -6,6 +6,8 @@ import ./quorum {
 
 must be proved
 
+// --- The quorum and the floor ---
+
 // However a few members share out the parts of voter, teller and chair, they decide nothing.
 pub proof fn too_few_decide_nothing(
   room: [Member],
@@ -23,7 +25,7 @@ pub proof fn too_few_decide_nothing(
     tally.outcome is :void(_)
   }
 
-  head_count_fits(division.voters() + division.tellers + [division.chair], room)
+  head_count_at_most(division.voters() + division.tellers + [division.chair], room)
 }
 
 // However their votes are recorded, and whoever tells or takes the chair, too few voters decide
@@ -44,7 +46,7 @@ pub proof fn too_few_voters_decide_nothing(
     tally.outcome is :void(_)
   }
 
-  head_count_fits(division.voters(), voters)
+  head_count_at_most(division.voters(), voters)
 }
 
 // Members who turn out in enough numbers, and are properly recorded, never have their question
@@ -81,72 +83,7 @@ pub proof fn enough_members_are_heard(
       and tally.outcome is not :void(_)
   }
 
-  head_count_covers(division.voters() + division.tellers + [division.chair], room)
-}
-
-// Under a simple majority, neither the chair nor a presumed quorum can hand a question to the
-// smaller side.
-pub proof fn the_minority_never_wins(
-  division: Division,
-  orders: StandingOrders,
-  rule: CastingRule,
-) {
-  spec ayes = division.votes_in(division.ayes)
-  spec noes = division.votes_in(division.noes)
-  spec loser = if ayes < noes { Outcome.carried } else { Outcome.lost }
-
-  require ayes != noes
-
-  claim if division.tally(orders, rule) returns tally { tally.outcome != loser }
-  claim if division.tally_presuming_quorum(orders, rule) returns tally { tally.outcome != loser }
-}
-
-// A clerk can't change a valid result by choosing the other mode.
-pub proof fn presuming_overturns_nothing(
-  division: Division,
-  orders: StandingOrders,
-  rule: CastingRule,
-  majority: SpecialMajority?,
-) {
-  claim if division.tally(orders, rule, majority) returns counted
-      and counted.outcome is not :void(_) {
-    division.tally_presuming_quorum(orders, rule, majority) returns presumed
-      and presumed.outcome == counted.outcome
-  }
-}
-
-// Once a member challenges the quorum, the clerk's choice of mode makes no difference at all.
-pub proof fn a_challenge_is_never_ignored(
-  division: Division,
-  orders: StandingOrders,
-  rule: CastingRule,
-  majority: SpecialMajority?,
-) {
-  require division.is_quorum_challenged
-
-  claim if division.tally_presuming_quorum(orders, rule, majority) returns challenged {
-    division.tally(orders, rule, majority) returns counted and counted == challenged
-  }
-}
-
-// No choice of share, base or roll carries a question that the ayes didn't win.
-pub proof fn a_special_majority_is_never_easier(
-  division: Division,
-  orders: StandingOrders,
-  rule: CastingRule,
-  majority: SpecialMajority,
-) {
-  require division.votes_in(division.ayes) <= division.votes_in(division.noes)
-
-  claim if division.tally(orders, rule, majority) returns tally { tally.outcome != :carried }
-  claim if division.tally_presuming_quorum(orders, rule, majority) returns tally {
-    tally.outcome != :carried
-  }
-
-  if division.is_in_order() {
-    head_count_covers(division.attendance(), division.votes())
-    if division.roll is some(roll) { head_count_covers(roll, division.votes()) }
-  }
+  head_count_at_least(division.voters() + division.tellers + [division.chair], room)
 }
 
 // Whoever is recorded as abstaining, a void question stays void, and for the same reason.
@@ -195,6 +132,77 @@ pub proof fn proxies_rescue_nothing(
   }
 }
 
+// --- Presuming a quorum ---
+
+// A clerk can't change a valid result by choosing the other mode.
+pub proof fn presuming_overturns_nothing(
+  division: Division,
+  orders: StandingOrders,
+  rule: CastingRule,
+  majority: SpecialMajority?,
+) {
+  claim if division.tally(orders, rule, majority) returns counted
+      and counted.outcome is not :void(_) {
+    division.tally_presuming_quorum(orders, rule, majority) returns presumed
+      and presumed.outcome == counted.outcome
+  }
+}
+
+// Once a member challenges the quorum, the clerk's choice of mode makes no difference at all.
+pub proof fn a_challenge_is_never_ignored(
+  division: Division,
+  orders: StandingOrders,
+  rule: CastingRule,
+  majority: SpecialMajority?,
+) {
+  require division.is_quorum_challenged
+
+  claim if division.tally_presuming_quorum(orders, rule, majority) returns challenged {
+    division.tally(orders, rule, majority) returns counted and counted == challenged
+  }
+}
+
+// --- Which side wins ---
+
+// Under a simple majority, neither the chair nor a presumed quorum can hand a question to the
+// smaller side.
+pub proof fn the_minority_never_wins(
+  division: Division,
+  orders: StandingOrders,
+  rule: CastingRule,
+) {
+  spec ayes = division.votes_in(division.ayes)
+  spec noes = division.votes_in(division.noes)
+  spec loser = if ayes < noes { Outcome.carried } else { Outcome.lost }
+
+  require ayes != noes
+
+  claim if division.tally(orders, rule) returns tally { tally.outcome != loser }
+  claim if division.tally_presuming_quorum(orders, rule) returns tally { tally.outcome != loser }
+}
+
+// No choice of share, base or roll carries a question that the ayes didn't win.
+pub proof fn a_special_majority_is_never_easier(
+  division: Division,
+  orders: StandingOrders,
+  rule: CastingRule,
+  majority: SpecialMajority,
+) {
+  require division.votes_in(division.ayes) <= division.votes_in(division.noes)
+
+  claim if division.tally(orders, rule, majority) returns tally { tally.outcome != :carried }
+  claim if division.tally_presuming_quorum(orders, rule, majority) returns tally {
+    tally.outcome != :carried
+  }
+
+  if division.is_in_order() {
+    head_count_at_least(division.attendance(), division.votes())
+    if division.roll is some(roll) { head_count_at_least(roll, division.votes()) }
+  }
+}
+
+// --- Counting each member once ---
+
 // However the proxies are given and held, no member gets a second say.
 pub proof fn proxies_multiply_nobody(
   members: [Member],
@@ -218,8 +226,8 @@ pub proof fn proxies_multiply_nobody(
   }
 
   if division.is_in_order() {
-    head_count_covers(division.votes(), division.votes())
-    head_counts_fit(division.votes(), division.abstainers, members)
+    head_count_at_least(division.votes(), division.votes())
+    separate_groups_fit(division.votes(), division.abstainers, members)
   }
 }
 
@@ -264,12 +272,14 @@ pub proof fn repeats_swell_no_base(
     tally.requirement is some(stated) and stated.base_size <= members.size
   }
 
-  head_count_fits(division.votes(), members)
-  head_count_fits(division.attendance(), members)
+  head_count_at_most(division.votes(), members)
+  head_count_at_most(division.attendance(), members)
   if majority.base is :all_members and division.roll is some(roll) {
-    head_count_fits(roll, members)
+    head_count_at_most(roll, members)
   }
 }
+
+// --- The roll ---
 
 // Wherever a number that isn't on the roll is written, there's no tally for it to sway.
 pub proof fn a_stranger_is_never_overlooked(
@@ -316,7 +326,10 @@ pub proof fn a_full_roll_changes_nothing(
   }
 }
 
-proof fn head_count_fits(members: [Member], room: [Member]) {
+// --- Lemmas about head counts ---
+
+// If these members are all in the room, their head count is at most its size.
+proof fn head_count_at_most(members: [Member], room: [Member]) {
   require every member in members { room.has(member) }
 
   claim head_count(members) <= room.size
@@ -324,23 +337,15 @@ proof fn head_count_fits(members: [Member], room: [Member]) {
   last = members.last() else return
   earlier = members[..members.size - 1]
   if earlier.has(last) {
-    head_count_fits(earlier, room)
+    head_count_at_most(earlier, room)
   } else {
-    head_count_fits(earlier, room.filter(member => member != last))
+    head_count_at_most(earlier, room.filter(member => member != last))
   }
 }
 
-proof fn head_counts_fit(first: [Member], second: [Member], room: [Member]) {
-  require every member in first { room.has(member) and not second.has(member) }
-  require every member in second { room.has(member) }
-
-  claim head_count(first) + head_count(second) <= room.size
-
-  head_count_fits(first, room.filter(member => not second.has(member)))
-  head_count_fits(second, room.filter(member => second.has(member)))
-}
-
-proof fn head_count_covers(members: [Member], room: [Member]) {
+// If the room lists nobody twice, and all of it is among these members, their head count is at
+// least its size.
+proof fn head_count_at_least(members: [Member], room: [Member]) {
   require room.all_distinct(member => member)
   require every member in room { members.has(member) }
 
@@ -349,8 +354,19 @@ proof fn head_count_covers(members: [Member], room: [Member]) {
   last = members.last() else return
   earlier = members[..members.size - 1]
   if earlier.has(last) {
-    head_count_covers(earlier, room)
+    head_count_at_least(earlier, room)
   } else {
-    head_count_covers(earlier, room.filter(member => member != last))
+    head_count_at_least(earlier, room.filter(member => member != last))
   }
+}
+
+// If two groups in the room have no member in common, their head counts add up to at most its size.
+proof fn separate_groups_fit(first: [Member], second: [Member], room: [Member]) {
+  require every member in first { room.has(member) and not second.has(member) }
+  require every member in second { room.has(member) }
+
+  claim head_count(first) + head_count(second) <= room.size
+
+  head_count_at_most(first, room.filter(member => not second.has(member)))
+  head_count_at_most(second, room.filter(member => second.has(member)))
 }
