@@ -57,6 +57,6 @@ END
 interface=$(stet doc "$name" --quiet | sed -nE '
   s/^\| (pub|export) ([a-z]+ )*(fn|const) ([A-Za-z0-9_.]+).*/\4/p
   s/^\| (pub )?(Tally is .*)/\2/p')
-expect_same "$interface" "Tally is Shown
-Division.tally
-Division.tally_presuming_quorum"
+expect_same "$interface" "Division.tally
+Division.tally_presuming_quorum
+Tally is Shown"
