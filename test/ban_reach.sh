@@ -4,9 +4,9 @@
 . test/support/importer.sh
 . "$package/test/support/callers.sh"
 
-unlimited=$(cat package.stet)
 for ban in "$readme_ban" "$copied_ban"; do
-  printf '%s\n\n%s\n' "$unlimited" "$ban" > package.stet
+  new_project
+  ban_in_new_block "$ban"
   for folder in src src/minutes reports; do
     for kind in a_command a_command_with_a_helper a_library; do
       expect_banned $kind $folder

@@ -4,8 +4,8 @@
 . test/support/importer.sh
 . "$package/test/support/callers.sh"
 
-start_from tool
-ban_in_block src/main.stet "$readme_ban"
+new_project tool
+ban_in_block "$readme_ban" src/main.stet
 stet new src/minutes tool
 add_records
 
@@ -23,11 +23,11 @@ expect_banned a_command src/minutes
 expect_banned a_command src
 
 # A project with only a page needs an empty command to hold the ban.
-start_from web
-ban_in_block site "$readme_ban"
+new_project web
+ban_in_block "$readme_ban" site
 mkdir -p tools/ban
 echo 'fn main() {}' > tools/ban/main.stet
-ban_in_new_block tools/ban "$readme_ban"
+ban_in_new_block "$readme_ban" tools/ban
 
 expect_banned a_page site
 expect_banned a_command src/minutes

@@ -4,24 +4,19 @@
 . test/support/importer.sh
 . "$package/test/support/callers.sh"
 
-start_from tool
-ban_in_block src/main.stet "$readme_ban"
+new_project tool
+ban_in_block "$readme_ban" src/main.stet
 
-mkdir libs
-a_library libs tally_presuming_quorum
-stet build $target
-
-ban_in_new_block libs "$readme_ban"
+expect_allowed a_library libs
+ban_in_new_block "$readme_ban" libs
 expect_banned a_library libs
 
 add_records
 expect_banned a_library_with_a_package libs
 
 stet new site web
-a_page site tally_presuming_quorum
-stet build $target
-
-ban_in_block site "$readme_ban"
+expect_allowed a_page site
+ban_in_block "$readme_ban" site
 expect_banned a_page site
 
 # The blocks don't clash, so all of the project can still count a quorum.

@@ -4,7 +4,7 @@
 . test/support/importer.sh
 
 cat > src/main.stet <<END
-import $name { Base, Division, Member, Proxy, SpecialMajority, StandingOrders }
+import $usual_name { Base, Division, Member, Proxy, SpecialMajority, StandingOrders }
 
 fn numbered(first: Int, count: Size) -> List<Member> {
   List.filled_by(count, at => Member(first + at))

@@ -5,8 +5,8 @@
 # Prints a program that runs the lines $1 on a void tally.
 program() {
   cat <<END
-import $name { Division, Member, StandingOrders, Tally }
-import $name
+import $usual_name { Division, Member, StandingOrders, Tally }
+import $usual_name
 
 fn main() {
   orders = StandingOrders { quorum: 4, floor: 3 }
@@ -54,7 +54,7 @@ END
 # A ban names one function, so any other public one could be a way round it, and a format such as
 # Json would let a program read a Tally that it wrote itself. Before you add to this list, see that
 # the new name allows neither.
-interface=$(stet doc "$name" --quiet | sed -nE '
+interface=$(stet doc "$usual_name" --quiet | sed -nE '
   s/^\| (pub|export) ([a-z]+ )*(fn|const) ([A-Za-z0-9_.]+).*/\4/p
   s/^\| (pub )?(Tally is .*)/\2/p')
 expect_same "$interface" "Division.tally

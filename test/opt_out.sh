@@ -28,7 +28,7 @@ done
 printf '%s\n\n%s\n' "$unlimited" "$readme_ban" > package.stet
 mkdir src/minutes
 printf '%s\n' "$presuming" > src/minutes/main.stet
-expect_build_error over-limits "$call" src/minutes/main.stet
+expect_error over-limits "$call" stet build src/minutes/main.stet
 rm -r src/minutes
 
 # It's `restricted`, so a caller that lists what it uses has to name it.

@@ -4,41 +4,22 @@
 . test/support/importer.sh
 . "$package/test/support/callers.sh"
 
-usual=$name
-second=other/quorum
+second_name=other/quorum
 ban=$(ban_under '### If the package has a second name')
 
 expect_banned_by_either_name() {
-  for name in $usual $second; do expect_banned "$@"; done
-  name=$usual
+  expect_banned "$1" "$2" "$usual_name"
+  expect_banned "$1" "$2" "$second_name"
 }
 
 # In a block with no path, the ban needn't know the copy's name, or come after it.
-printf '\n%s\n' "$ban" >> package.stet
-stet add "$package" $second
+ban_in_new_block "$ban"
+stet add "$package" $second_name
 expect_banned_by_either_name a_command src
 expect_banned_by_either_name a_command reports
 expect_banned_by_either_name a_library libs
-
-# In blocks with paths, it holds for each that has it.
-start_from tool
-stet add "$package" $second
-stet new site web
-mkdir libs
-ban_in_block src/main.stet "$ban"
-ban_in_block site "$ban"
-ban_in_new_block libs "$ban"
-expect_banned_by_either_name a_command src
-expect_banned_by_either_name a_library libs
-expect_banned_by_either_name a_page site
-
-# A later command is reached once a line names the copy.
-add_under 'limits src/main.stet' "$(readme '/^      only deps.other/s/^    //p')"
-expect_banned_by_either_name a_command src/minutes
-expect_banned_by_either_name a_command reports
 
 # The ban refuses other opt-outs too, until a line allows one.
-cd "$scratch/plain"
 expect_refused over-limits system.any_path <<END
 import system
 
@@ -47,3 +28,20 @@ END
 add_under limits '  only src/main may use system.any_path'
 stet build src/main.stet
 expect_banned_by_either_name a_command src
+
+# In blocks with paths, it holds for each that has it.
+new_project tool
+stet add "$package" $second_name
+stet new site web
+mkdir libs
+ban_in_block "$ban" src/main.stet
+ban_in_block "$ban" site
+ban_in_new_block "$ban" libs
+expect_banned_by_either_name a_command src
+expect_banned_by_either_name a_library libs
+expect_banned_by_either_name a_page site
+
+# A later command is reached once a line names the copy.
+add_under 'limits src/main.stet' "$(readme '/^      only deps.other/s/^    //p')"
+expect_banned_by_either_name a_command src/minutes
+expect_banned_by_either_name a_command reports

@@ -1,60 +1,65 @@
 # Read by the scripts that try a ban, after importer.sh. It has the things that a project can build,
-# each of which tallies one inquorate division.
+# each of which tallies one inquorate division, and the ways to ban a presumed quorum in them.
 
-# Prints a module whose function `line` calls the method $1, and is declared as $2.
+# --- The things that a project can build ---
+
+# Prints a module whose function `line` is declared as $1. It calls the method $2 of the package
+# that's named $3, and passes any further arguments in $4.
 tallying() {
   cat <<END
-import $name { Division, Member, StandingOrders }
+import $3 { Division, Member, StandingOrders }
 
-$2 line() -> Text {
+$1 line() -> Text {
   orders = StandingOrders { quorum: 4, floor: 2 }
   division = Division { ayes: [Member(2)], noes: [], tellers: [], chair: Member(1) }
-  "{division.$1(orders, :status_quo)}" catch e { "{e}" }
+  "{division.$2(orders, :status_quo${4:+, $4})}" catch e { "{e}" }
 }
 END
 }
 
-# Each of these writes one kind of thing to build, in the folder $1, which calls the method $2.
-# It sets `target` to what `stet build` needs for it.
+# Each of these writes one kind of thing in the folder $1. It calls the method $2 of the package
+# that's named $3.
 a_command() {
-  { tallying "$2" fn; echo 'fn main() { Console.print(line()) }'; } > "$1/main.stet"
-  target="$1/main.stet -o tmp/command"
+  { tallying fn "$2" "$3"; echo 'fn main() { Console.print(line()) }'; } > "$1/main.stet"
+}
+
+a_command_with_a_special_majority() {
+  {
+    tallying fn "$2" "$3" 'quorum.SpecialMajority { share: :at_least(75, 100), base: :voting }'
+    echo 'fn main() { Console.print(line()) }'
+  } > "$1/main.stet"
 }
 
 a_command_with_a_helper() {
-  tallying "$2" 'pub fn' > "$1/helper.stet"
+  tallying 'pub fn' "$2" "$3" > "$1/helper.stet"
   printf '%s\n' 'import ./helper' 'fn main() { Console.print(helper.line()) }' > "$1/main.stet"
-  target="$1/main.stet -o tmp/command"
 }
 
 a_library() {
-  tallying "$2" 'export fn' > "$1/library.stet"
-  target="$1/library.stet --lib c -o tmp/library"
+  tallying 'export fn' "$2" "$3" > "$1/library.stet"
 }
 
 a_page() {
-  { tallying "$2" fn; echo 'view Page() { <main>{line()}</main> }'; } > "$1/src/app.stet"
+  { tallying fn "$2" "$3"; echo 'view Page() { <main>{line()}</main> }'; } > "$1/src/app.stet"
   rm -f "$1/src/app.tests"
-  target="$1"
 }
 
-# These two import the project's own package in records/, which has to have been granted the call.
+# These two import the project's own package in records/, so call `add_records` first.
 a_command_with_a_package() {
-  write_records "$2"
+  write_records "$2" "$3"
   printf '%s\n' 'import records' 'fn main() { Console.print(records.line()) }' > "$1/main.stet"
-  target="$1/main.stet -o tmp/command"
 }
 
 a_library_with_a_package() {
-  write_records "$2"
+  write_records "$2" "$3"
   printf '%s\n' 'import records' 'export fn line() -> Text { records.line() }' > "$1/library.stet"
-  target="$1/library.stet --lib c -o tmp/library"
 }
 
 write_records() {
   {
-    printf '%s\n' 'pub module' "import $name"
-    tallying "$1" 'pub fn' | sed 's/-> Text {/-> Text uses quorum.Division.tally_presuming_quorum {/'
+    echo 'pub module'
+    tallying 'pub fn' "$1" "$2" |
+      sed 's/-> Text {/-> Text uses quorum.Division.tally_presuming_quorum {/'
   } > records/records.stet
 }
 
@@ -64,26 +69,26 @@ add_records() {
   add_under 'folder records restricted' '  may use quorum.Division.tally_presuming_quorum'
 }
 
-# The kind of thing $1, in the folder $2, can't presume a quorum, and can count one.
-expect_banned() {
-  echo "$1 in $2"
-  mkdir -p "$2"
-
-  $1 "$2" tally_presuming_quorum
-  expect_build_error over-limits Division.tally_presuming_quorum $target
-
-  $1 "$2" tally
-  stet build $target
+# Builds the kind of thing $1 that's in the folder $2.
+build() {
   case $1 in
-    a_command*) expect_same "$(tmp/command)" "Ayes 1, noes 0: void, as there is no quorum" ;;
+    a_command*) stet build "$2/main.stet" -o tmp/command ;;
+    a_library*) stet build "$2/library.stet" --lib c -o tmp/library ;;
+    a_page) stet build "$2" ;;
+    *) fail "there's no such kind of thing: $1" ;;
   esac
 }
 
-# Moves to a new project, which is made from the starter $1 and has added the package.
-start_from() {
-  stet new "$scratch/$1" "$1"
-  cd "$scratch/$1"
-  stet add "$package" "$name"
+# --- Putting a ban in package.stet ---
+
+# Adds the ban $1 as a block of its own, with the path $2 if there is one.
+ban_in_new_block() {
+  printf '\n%s\n' "$1" | sed "s|^limits\$|&${2:+ $2}|" >> package.stet
+}
+
+# Adds the lines of the ban $1 to the block that has the path $2.
+ban_in_block() {
+  add_under "limits $2" "$(printf '%s\n' "$1" | sed 1d)"
 }
 
 # Adds the lines $2 to package.stet, under its line $1.
@@ -94,13 +99,27 @@ add_under() {
   mv "$scratch/amended" package.stet
 }
 
-# Adds the lines of the ban $2 to the block whose path is $1.
-ban_in_block() {
-  add_under "limits $1" "$(printf '%s\n' "$2" | sed 1d)"
+# --- Trying it ---
+
+# The kind of thing $1, in the folder $2, can't presume a quorum, and can count one. It imports the
+# package by the name $3, if there is one.
+expect_banned() {
+  echo "$*"
+  mkdir -p "$2"
+
+  $1 "$2" tally_presuming_quorum "${3:-$usual_name}"
+  expect_error over-limits Division.tally_presuming_quorum build "$1" "$2"
+
+  $1 "$2" tally "${3:-$usual_name}"
+  build "$1" "$2"
+  case $1 in
+    a_command*) expect_same "$(tmp/command)" "Ayes 1, noes 0: void, as there is no quorum" ;;
+  esac
 }
 
-# Adds a block whose path is $1, with the lines of the ban $2.
-ban_in_new_block() {
-  printf '\nlimits %s\n' "$1" >> package.stet
-  ban_in_block "$1" "$2"
+# The kind of thing $1, in the folder $2, can presume a quorum. A command is left in tmp/command.
+expect_allowed() {
+  mkdir -p "$2"
+  $1 "$2" tally_presuming_quorum "$usual_name"
+  build "$1" "$2"
 }

@@ -27,12 +27,12 @@ expect_prints() {
   expect_same "$printed" "$1"
 }
 
-# Runs `stet build` with the arguments after $2. It has to fail with the error $1, about $2.
+# Runs the command after $2, which has to fail to build with the error $1, about $2.
 # The reason is checked so that a slip in the program itself can't pass for a refusal.
-expect_build_error() {
+expect_error() {
   code=$1 subject=$2
   shift 2
-  if errors=$(stet build "$@" 2>&1); then fail "this built: $*" "$(cat "$1")"; fi
+  if errors=$("$@" 2>&1); then fail "this built: $*" "$(cat package.stet)"; fi
   printf '%s\n' "$errors" | grep -F "error: $code: " | grep -qF "$subject" ||
     fail "expected the error $code, about $subject, and found:" "$errors"
 }
@@ -40,7 +40,7 @@ expect_build_error() {
 # Builds the program on standard input, which has to be refused with the error $1, about $2.
 expect_refused() {
   cat > src/main.stet
-  expect_build_error "$1" "$2" src/main.stet
+  expect_error "$1" "$2" stet build src/main.stet
 }
 
 # Sets `example` to the program under README's heading $1, and `example_prints` to its comment.
@@ -62,10 +62,22 @@ readme_ban=$(ban_under '## Banning a presumed quorum')
 copied_ban='limits
   nobody may use clerks/quorum.Division.tally_presuming_quorum'
 
-name=$(readme 's|^    stet add DIR ||p')
+# Moves to a new project that has added the package. It's made from the starter $1, or is empty.
+new_project() {
+  cd "$scratch"
+  rm -rf project
+  if [ $# -gt 0 ]; then
+    stet new project "$1"
+  else
+    mkdir -p project/src
+    grep '^stet ' "$package/package.stet" > project/package.stet
+    echo 'fn main() {}' > project/src/main.stet
+  fi
 
-mkdir -p "$scratch/plain/src"
-cd "$scratch/plain"
-grep '^stet ' "$package/package.stet" > package.stet
-echo 'fn main() {}' > src/main.stet
-stet add "$package" "$name"
+  cd project
+  stet add "$package" "$usual_name"
+}
+
+usual_name=$(readme 's|^    stet add DIR ||p')
+readonly package scratch usual_name
+new_project
