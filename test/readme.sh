@@ -3,8 +3,9 @@
 . test/support/importer.sh
 
 for heading in '# quorum' '## Special majorities' '## Proxies' '## Reading a saved division'; do
-  read_example "$heading"
-  expect_prints "$example_prints" <<END
+  example=$(example_under "$heading")
+  comments=$(printf '%s\n' "$example" | sed -n 's|^  Console.print(.*)  // ||p' | grep .)
+  expect_prints "$comments" <<END
 $example
 END
 done

@@ -3,7 +3,7 @@
 # out.
 . test/support/importer.sh
 
-read_example '## Reading a saved division'
+example=$(example_under '## Reading a saved division')
 
 # Prints the example, with the JSON $1 in place of the challenge and the comma before it.
 ending_with() {

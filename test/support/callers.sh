@@ -81,6 +81,17 @@ build() {
 
 # --- Putting a ban in package.stet ---
 
+# Prints the limits block under README's heading $1.
+ban_under() {
+  readme "/^$1\$/,/^##/"'{/^    limits/,/^$/s/^    //p;}'
+}
+
+readme_ban=$(ban_under '## Banning a presumed quorum')
+
+# The ban that assemblies have already copied. Their copies don't change when README does.
+copied_ban='limits
+  nobody may use clerks/quorum.Division.tally_presuming_quorum'
+
 # Adds the ban $1 as a block of its own, with the path $2 if there is one.
 ban_in_new_block() {
   printf '\n%s\n' "$1" | sed "s|^limits\$|&${2:+ $2}|" >> package.stet

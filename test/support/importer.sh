@@ -43,24 +43,10 @@ expect_refused() {
   expect_error "$1" "$2" stet build src/main.stet
 }
 
-# Sets `example` to the program under README's heading $1, and `example_prints` to its comment.
-read_example() {
-  section="/^$1\$/,/^## /"
-  example=$(readme "$section"'{/^```stet$/,/^```$/{/^```/!p;};}')
-  example_prints=$(readme "$section"'s|^  Console.print(.*)  // ||p')
+# Prints the program under README's heading $1.
+example_under() {
+  readme "/^$1\$/,/^## /"'{/^```stet$/,/^```$/{/^```/!p;};}'
 }
-
-# Prints the limits block under README's heading $1.
-ban_under() {
-  readme "/^$1\$/,/^##/"'{/^    limits/,/^$/s/^    //p;}'
-}
-
-read_example '# quorum'
-readme_ban=$(ban_under '## Banning a presumed quorum')
-
-# The ban that assemblies have already copied. Their copies don't change when README does.
-copied_ban='limits
-  nobody may use clerks/quorum.Division.tally_presuming_quorum'
 
 # Moves to a new project that has added the package. It's made from the starter $1, or is empty.
 new_project() {
