@@ -1,6 +1,6 @@
 #!/bin/sh
 # In a project whose blocks name paths, README's ban misses a library or a page that's added later,
-# as README warns. The step that it gives for each then covers it.
+# as docs/bans.md warns. The step that it gives for each then covers it.
 . test/support/importer.sh
 . "$package/test/support/callers.sh"
 

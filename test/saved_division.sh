@@ -1,9 +1,9 @@
 #!/bin/sh
-# README's way to read a saved division refuses a misspelled name, and accepts a part that's left
+# The example in docs/saved-divisions.md refuses a misspelled name, and accepts a part that's left
 # out.
 . test/support/importer.sh
 
-example=$(example_under '## Reading a saved division')
+example=$(example_on docs/saved-divisions.md 1)
 
 # Prints the example, with the JSON $1 in place of the challenge and the comma before it.
 ending_with() {

@@ -1,11 +1,11 @@
 #!/bin/sh
-# README's bans for a copy of the package under a second name refuse a presumed quorum through
-# either name, wherever README says that they reach.
+# The bans in docs/bans.md for a copy of the package under a second name refuse a presumed quorum
+# through either name, wherever that page says that they reach.
 . test/support/importer.sh
 . "$package/test/support/callers.sh"
 
 second_name=other/quorum
-ban=$(ban_under '### If the package has a second name')
+ban=$(ban_under docs/bans.md '## If the package has a second name')
 
 expect_banned_by_either_name() {
   expect_banned "$1" "$2" "$usual_name"
@@ -42,6 +42,6 @@ expect_banned_by_either_name a_library libs
 expect_banned_by_either_name a_page site
 
 # A later command is reached once a line names the copy.
-add_under 'limits src/main.stet' "$(readme '/^      only deps.other/s/^    //p')"
+add_under 'limits src/main.stet' "$(lines_of docs/bans.md '/^      only deps.other/s/^    //p')"
 expect_banned_by_either_name a_command src/minutes
 expect_banned_by_either_name a_command reports

@@ -3,7 +3,7 @@
 # count by omission.
 . test/support/importer.sh
 
-example=$(example_under '# quorum')
+example=$(example_on README.md 1)
 for part in 'quorum: [0-9]*, ' ', floor: [0-9]*'; do
   expect_refused missing-field StandingOrders <<END
 $(printf '%s\n' "$example" | sed "s/$part//")

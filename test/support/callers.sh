@@ -81,12 +81,12 @@ build() {
 
 # --- Putting a ban in package.stet ---
 
-# Prints the limits block under README's heading $1.
+# Prints the limits block on the page $1, under its heading $2.
 ban_under() {
-  readme "/^$1\$/,/^##/"'{/^    limits/,/^$/s/^    //p;}'
+  lines_of "$1" "/^$2\$/,/^##/"'{/^    limits/,/^$/s/^    //p;}'
 }
 
-readme_ban=$(ban_under '## Banning a presumed quorum')
+readme_ban=$(ban_under README.md '## Banning a presumed quorum')
 
 # The ban that assemblies have already copied. Their copies don't change when README does.
 copied_ban='limits

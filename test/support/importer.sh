@@ -11,9 +11,9 @@ fail() {
   exit 1
 }
 
-# Prints the lines of README.md that a sed script picks.
-readme() {
-  sed -n "$1" "$package/README.md" | grep . || fail "README.md has nothing for: $1"
+# Prints the lines of the package's page $1 that the sed script $2 picks.
+lines_of() {
+  sed -n "$2" "$package/$1" | grep . || fail "$1 has nothing for: $2"
 }
 
 expect_same() {
@@ -43,9 +43,10 @@ expect_refused() {
   expect_error "$1" "$2" stet build src/main.stet
 }
 
-# Prints the program under README's heading $1.
-example_under() {
-  readme "/^$1\$/,/^## /"'{/^```stet$/,/^```$/{/^```/!p;};}'
+# Prints the example on the page $1 whose number is $2, counting from 1.
+example_on() {
+  awk -v wanted="$2" '/^```/ { inside = /^```stet$/ && ++seen == wanted; next } inside' \
+    "$package/$1" | grep . || fail "$1 has no example $2"
 }
 
 # Moves to a new project that has added the package. It's made from the starter $1, or is empty.
@@ -64,6 +65,6 @@ new_project() {
   stet add "$package" "$usual_name"
 }
 
-usual_name=$(readme 's|^    stet add DIR ||p')
+usual_name=$(lines_of README.md 's|^    stet add DIR ||p')
 readonly package scratch usual_name
 new_project
