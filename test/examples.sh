@@ -14,7 +14,7 @@ END
   done
 }
 
-try_examples README.md 1
+try_examples README.md 2
 try_examples docs/special-majorities.md 1
 try_examples docs/proxies.md 1
 try_examples docs/saved-divisions.md 1

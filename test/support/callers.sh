@@ -86,7 +86,7 @@ ban_under() {
   lines_of "$1" "/^$2\$/,/^##/"'{/^    limits/,/^$/s/^    //p;}'
 }
 
-readme_ban=$(ban_under README.md '## Banning a presumed quorum')
+readme_ban=$(ban_under README.md '### Banning a presumed quorum')
 
 # The ban that assemblies have already copied. Their copies don't change when README does.
 copied_ban='limits
